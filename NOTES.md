@@ -1,0 +1,17 @@
+# Notes
+
+## Open questions
+SPEC.md is a short brief, so these were decided here. README.md gives the rules that came of them.
+- **How fast does a wave travel?** It reaches the next seat at once, and then moves one seat a trick. A wave that moved a seat with every card would keep pace with the play, and a player couldn't plan for it.
+- **Do waves change a card that's already down?** No. The brief speaks of "later cards", so a card's strength is fixed as it's played.
+- **Who wins a tie in strength?** The card that was played first.
+- **Which deck, and what does a prediction score?** The brief gives neither. The deck has 36 cards and no trumps, and only an exact bid earns points.
+
+## What must always hold
+1. A card's strength is exactly its printed rank plus the waves at its seat.
+2. The strongest card of the suit led takes the trick.
+3. Everyone follows suit when able, and no other card of theirs is refused.
+4. Opponents never imagine a deal that gives someone a suit they've shown they lack.
+5. Opponents never see anyone's hand but their own.
+6. No card is lost, or played twice.
+7. An exact bid always scores more than a missed one.
