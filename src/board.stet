@@ -48,6 +48,24 @@ pub fn Board.last_trick(self) -> [Play] { @plays.last_items(seat_count) }
 
 pub fn Board.suit_led(self) -> Suit? { @open_trick().first()?.card.suit }
 
+// Whether the seat has answered a lead of this suit with another suit.
+pub fn Board.has_shown_lack(self, seat: Seat, suit: Suit) -> Bool {
+  claim result == shown_lack(@plays, seat, suit)
+
+  for at, play in @plays {
+    led = @plays[at - at % seat_count].card.suit
+    if play.seat == seat and led == suit and play.card.suit != suit { return true }
+  }
+
+  false
+}
+
+pub spec fn shown_lack(plays: [Play], seat: Int, suit: Suit) -> Bool {
+  any at in 0..plays.size {
+    plays[at].seat == seat and plays[at / 4 * 4].card.suit == suit and plays[at].card.suit != suit
+  }
+}
+
 // The strength that the card would have if it were played now.
 pub fn Board.strength(self, card: Card) -> Int { card.rank + @swell.at(@trick(), @turn) }
 

@@ -37,3 +37,9 @@ test "the suit led is that of the open trick's first card" {
   expect board_after(0, "b1 b2 b3 b4").suit_led() is none
   expect board_after(0, "b1 b2 b3 b4 s1").suit_led() == :silver
 }
+
+test "a seat shows that it lacks a suit by not following it" (seat: Seat, suit: Suit) {
+  position = board_after(0, "b9 t2 b1 b2 s1 s2 c3")
+
+  expect position.has_shown_lack(seat, suit) == ((seat, suit) is (1, :brass) | (2, :silver))
+}

@@ -28,6 +28,9 @@ pub fn Card.code(self) -> Text { "{@suit.letter}{@rank}" }
 
 // Every card, by suit and then by rank.
 pub fn deck() -> List<Card> {
+  claim result.size == seat_count * hand_size
+  claim every card: Card { result.count(other => other == card) == 1 }
+
   var all = List<Card>()
   for suit in Suit.all {
     for rank in 1..=9 { all.push(Card { suit, rank }) }

@@ -1,0 +1,114 @@
+// A deal in progress: the board and the four hands. It may be the real one, or one that an opponent
+// imagines, and both are played by the same rules.
+import random { Rng }
+import ./board { Board, Play, shown_lack }
+import ./cards { Card, Seat, Suit, hand_size, seat_count }
+
+pub type Hands = [List<Card>; seat_count]
+
+pub type Deal { pub readonly board: Board, pub readonly hands: Hands }
+  // Nobody holds a suit that they've failed to follow.
+  claim honors_lacks(@board.plays, @hands)
+
+  // Each card of the deck is in exactly one place.
+  claim every card: Card { copies(@board.plays, @hands, card) == 1 }
+
+pub spec fn honors_lacks(plays: [Play], hands: Hands) -> Bool {
+  every seat: Seat {
+    every card in hands[seat] { not shown_lack(plays, seat, card.suit) }
+  }
+}
+
+pub spec fn copies(plays: [Play], hands: Hands, card: Card) -> Int {
+  plays.count(play => play.card == card) + held_copies(hands, card)
+}
+
+pub spec fn held_copies(hands: Hands, card: Card) -> Int {
+  hands[0].count(held => held == card)
+    + hands[1].count(held => held == card)
+    + hands[2].count(held => held == card)
+    + hands[3].count(held => held == card)
+}
+
+pub fn Deal.shuffled(leader: Seat, edit rng: Rng) -> Deal {
+  claim result.board.plays.is_empty() and result.board.turn == leader
+  claim every hand in result.hands { hand.size == hand_size }
+
+  var pack = cards.deck()
+  rng.shuffle(edit pack)
+  hands: Hands = [pack[..9], pack[9..18], pack[18..27], pack[27..]]
+  prove pack == hands[0] + hands[1] + hands[2] + hands[3]
+  prove every card: Card { pack.count(held => held == card) == 1 }
+  prove every card: Card { held_copies(hands, card) == pack.count(held => held == card) } by {
+    count_join(hands[0], hands[1], held => held == card)
+    count_join(hands[0] + hands[1], hands[2], held => held == card)
+    count_join(hands[0] + hands[1] + hands[2], hands[3], held => held == card)
+  }
+
+  Deal { board: Board.new(leader), hands }
+}
+
+pub type Refusal = not_held | must_follow(Suit)
+
+// Why the holder of this hand can't play the card, or none if they can.
+pub fn refusal(hand: [Card], led: Suit?, card: Card) -> Refusal? {
+  if not hand.has(card) { return :not_held }
+  suit = try led
+  if card.suit != suit and hand.any(held => held.suit == suit) { :must_follow(suit) } else { none }
+}
+
+pub fn legal_cards(hand: [Card], led: Suit?) -> List<Card> {
+  claim every card: Card { result.has(card) == (refusal(hand, led, card) is none) }
+  claim result.is_empty() == hand.is_empty()
+
+  following = hand.filter(card => card.suit == led)
+  if following.is_empty() { hand } else { following }
+}
+
+// Plays a card for the seat whose turn it is.
+pub fn Deal.play(edit self, card: Card) {
+  require not @board.is_over()
+
+  // A card is accepted just when its player holds it, and either leads, follows suit or can't.
+  spec held = old @hands[@board.turn]
+  spec earlier = old @board.plays
+  claim succeeds
+    == (held.has(card)
+      and (earlier.size % 4 == 0
+        or card.suit == earlier[earlier.size / 4 * 4].card.suit
+        or every other in held { other.suit != earlier[earlier.size / 4 * 4].card.suit }))
+  claim if fails { identical(self, old self) }
+
+  // That card goes from that hand to the board, and no other card moves.
+  claim if succeeds {
+    @board.plays.size == earlier.size + 1
+      and @board.plays[earlier.size].card == card
+      and @hands[old @board.turn] == held.filter(other => other != card)
+      and every seat: Seat { seat == old @board.turn or @hands[seat] == old @hands[seat] }
+  }
+
+  seat = @board.turn
+  if refusal(@hands[seat], @board.suit_led(), card) is some(reason) { fail reason }
+  prove copies(earlier, @hands, card) == 1
+  remove_card(edit @hands, seat, card)
+  @board.put(card)
+  prove @board.plays == earlier + [@board.plays[earlier.size]]
+  prove every other: Card {
+    @board.plays.count(play => play.card == other)
+      == earlier.count(play => play.card == other) + Int(other == card)
+  }
+}
+
+fn remove_card(edit hands: Hands, seat: Seat, card: Card) {
+  proved require hands[seat].has(card) and held_copies(hands, card) <= 1
+  claim every other: Card {
+    held_copies(hands, other) == held_copies(old hands, other) - Int(other == card)
+  }
+
+  prove hands[seat].count(held => held == card) == 1
+  hands[seat].retain(other => other != card)
+  prove every other: Card {
+    hands[seat].count(held => held == other)
+      == (old hands)[seat].count(held => held == other) - Int(other == card)
+  }
+}

@@ -1,0 +1,32 @@
+import ./helpers { card, hand }
+
+test "a player who has the suit led must follow it" {
+  held = hand("b1 b5 t9")
+
+  expect legal_cards(held, :brass) == hand("b1 b5")
+  expect refusal(held, :brass, card("t9")) == :must_follow(:brass)
+}
+
+test "a player who leads, or lacks the suit led, may play any card" {
+  held = hand("b1 b5 t9")
+
+  expect legal_cards(held, each(none, some(Suit.silver))) == held
+}
+
+expect refusal(hand("b1"), none, card("b2")) == :not_held
+
+test "any legal cards play a deal out, with a card from each seat in each trick" (
+  seed: u32,
+  leader: Seat,
+) {
+  var rng = random.new(seed), game = Deal.shuffled(leader, edit rng)
+  while not game.board.is_over() {
+    legal = legal_cards(game.hands[game.board.turn], game.board.suit_led())
+    game.play(legal[rng.below(legal.size)])
+  }
+
+  expect game.hands.all(held => held.is_empty())
+  expect game.board.taken.sum() == 9
+  expect Set.of(game.board.plays.map(play => play.card)) == Set.of(cards.deck())
+  for trick in game.board.plays.chunks(4) { expect Set.of(trick.map(play => play.seat)).size == 4 }
+}
