@@ -48,6 +48,38 @@ pub fn Deal.shuffled(leader: Seat, edit rng: Rng) -> Deal {
   Deal { board: Board.new(leader), hands }
 }
 
+pub fn Deal.of(take board: Board, take hands: Hands) -> Deal {
+  proved require honors_lacks(board.plays, hands)
+  proved require every card: Card { copies(board.plays, hands, card) == 1 }
+  claim identical(result.board, old board) and result.hands == old hands
+
+  Deal { board, hands }
+}
+
+// All that one seat knows of a deal. Opponents are given this, and never the real Deal.
+pub type View { pub readonly board: Board, pub readonly seat: Seat, pub readonly hand: List<Card> }
+  claim every card in @hand { not shown_lack(@board.plays, @seat, card.suit) }
+  claim every card: Card { seen_copies(@board.plays, @hand, card) <= 1 }
+
+pub spec fn seen_copies(plays: [Play], hand: [Card], card: Card) -> Int {
+  plays.count(play => play.card == card) + hand.count(held => held == card)
+}
+
+pub fn Deal.view(self, seat: Seat) -> View {
+  claim identical(result.board, @board) and result.seat == seat and result.hand == @hands[seat]
+
+  View { board: @board, seat, hand: @hands[seat] }
+}
+
+// The cards that are in the other three hands.
+pub fn View.unseen(self) -> List<Card> {
+  claim every card: Card {
+    result.count(other => other == card) + seen_copies(@board.plays, @hand, card) == 1
+  }
+
+  cards.deck().filter(card => not @hand.has(card) and not @board.plays.any(play => play.card == card))
+}
+
 pub type Refusal = not_held | must_follow(Suit)
 
 // Why the holder of this hand can't play the card, or none if they can.

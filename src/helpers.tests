@@ -1,6 +1,8 @@
 // Short ways to write down cards and positions.
+import random
 import ./board { Board }
 import ./cards { Card, Seat }
+import ./deal { Deal, legal_cards }
 
 pub fn card(code: Str) -> Card { Card.parse(code) else panic("that isn't a card") }
 
@@ -9,5 +11,16 @@ pub fn hand(codes: Str) -> List<Card> { codes.words().map(code => card(code)) }
 pub fn board_after(leader: Seat, codes: Str) -> Board {
   var position = Board.new(leader)
   for played in hand(codes) { position.put(played) }
+  position
+}
+
+// A shuffled deal after this many cards have been played at random.
+pub fn random_position(seed: Int, played: Int) -> Deal {
+  var rng = random.new(seed), position = Deal.shuffled(rng.below(4), edit rng)
+  for _ in 0..played {
+    legal = legal_cards(position.hands[position.board.turn], position.board.suit_led())
+    position.play(legal[rng.below(legal.size)])
+  }
+
   position
 }
