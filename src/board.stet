@@ -69,6 +69,14 @@ pub spec fn shown_lack(plays: [Play], seat: Int, suit: Suit) -> Bool {
 // The strength that the card would have if it were played now.
 pub fn Board.strength(self, card: Card) -> Int { card.rank + @swell.at(@trick(), @turn) }
 
+// Whether the card would be winning the open trick if it were played now.
+pub fn Board.would_be_ahead(self, card: Card) -> Bool {
+  trick = @open_trick()
+  if trick.is_empty() { return true }
+  best = trick[winner(trick)]
+  card.suit == best.card.suit and @strength(card) > best.strength
+}
+
 // Puts down a card for the seat whose turn it is. Deal.play decides whether that seat may.
 pub fn Board.put(edit self, card: Card) {
   require not @is_over()

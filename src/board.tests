@@ -1,4 +1,4 @@
-import ./helpers { board_after }
+import ./helpers { board_after, card }
 
 fn strengths(position: Board) -> List<Int> { position.plays.map(play => play.strength) }
 
@@ -42,4 +42,10 @@ test "a seat shows that it lacks a suit by not following it" (seat: Seat, suit: 
   position = board_after(0, "b9 t2 b1 b2 s1 s2 c3")
 
   expect position.has_shown_lack(seat, suit) == ((seat, suit) is (1, :brass) | (2, :silver))
+}
+
+test "a card would be ahead if it leads, or is the strongest of the suit led" {
+  expect board_after(0, "").would_be_ahead(card("b1"))
+  expect board_after(0, "b9").would_be_ahead(card("b7"))
+  expect not board_after(0, "b9").would_be_ahead(card(each("b6", "t9")))
 }

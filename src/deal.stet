@@ -77,7 +77,8 @@ pub fn View.unseen(self) -> List<Card> {
     result.count(other => other == card) + seen_copies(@board.plays, @hand, card) == 1
   }
 
-  cards.deck().filter(card => not @hand.has(card) and not @board.plays.any(play => play.card == card))
+  cards.deck()
+    .filter(card => not @hand.has(card) and not @board.plays.any(play => play.card == card))
 }
 
 pub type Refusal = not_held | must_follow(Suit)

@@ -1,0 +1,61 @@
+import ./cards { Seat }
+import ./helpers { board_after, card, hand, random_position }
+
+// Two tricks are left. Tin 8 leads with a strength of 9, and seat 3 can only throw a card away. Its
+// heavy card would lift seat 0's Tin 6 or 7 over the lead, and its light card wouldn't.
+fn late_discard() -> View {
+  followed = "b2 b3 b4 b5 b6 b7 b8 b9 c1 c2 c3 c4 c5 c6 c7 c8 s2 s3 s4 s5 s6 s7 s8 s9 t1 t2 t3 t9"
+  position = board_after(0, "{followed} t8 t4")
+  Deal.of(position, [hand("t6 t7"), hand("t5"), hand("s1"), hand("b1 c9")]).view(3)
+}
+
+test "an opponent sends a big wave to force a trick on a rival who has made their bid" {
+  var rng = random.new(each(0..5))
+
+  expect late_discard().board.taken[0] == 1
+  expect choose_card(late_discard(), [1, 9, 9, 2], 100, edit rng) == card("c9")
+}
+
+test "an opponent holds a big wave back from a rival who needs both tricks" {
+  var rng = random.new(each(0..5))
+
+  expect choose_card(late_discard(), [3, 9, 9, 2], 100, edit rng) == card("b1")
+}
+
+fn opening_bid(codes: Str) -> Bid {
+  held = hand(codes)
+  rest = cards.deck().filter(other => not held.has(other))
+  dealt = Deal.of(board_after(1, ""), [held, rest[..9], rest[9..18], rest[18..]])
+  var rng = random.new(1)
+  choose_bid(dealt.view(0), [none; 4], 100, edit rng)
+}
+
+test "an opponent bids low on light cards and high on heavy ones" {
+  expect opening_bid("b1 b2 b3 c1 c2 s1 s2 t1 t2") == 0
+  expect opening_bid("b7 b8 b9 c8 c9 s8 s9 t8 t9") >= 4
+}
+
+test "an opponent scores far more than players who pick cards at random" {
+  var totals = [0; 4]
+  for seed in 0..40 {
+    var rng = random.new(seed), game = random_position(seed, 0), bids: Bids = [2; 4]
+    bids[0] = choose_bid(game.view(0), [none; 4], 20, edit rng)
+    while not game.board.is_over() {
+      seat: Seat = game.board.turn
+      legal = legal_cards(game.hands[seat], game.board.suit_led())
+      game.play(
+        if seat == 0 {
+          choose_card(game.view(0), bids, 20, edit rng)
+        } else {
+          legal[rng.below(legal.size)]
+        }
+      )
+    }
+
+    for seat in 0..4 {
+      totals[seat] += score.points(bids[seat], game.board.taken[seat])
+    }
+  }
+
+  expect totals[0] >= 200 and totals[1..].all(total => 2 * total < totals[0])
+}
