@@ -1,0 +1,137 @@
+// The words and charts of the log.
+import ./board { Board, Play, winner }
+import ./cards { Card, Seat, Suit, hand_size, seat_after, seat_count }
+import ./deal { View, legal_cards }
+import ./score { Bid, Bids }
+import ./waves { wave_life, wave_size }
+
+pub const player: Seat = 0
+
+pub table name(seat: Seat) -> Str {
+  0 => "You"
+  1 => "Agnes"
+  2 => "Bruno"
+  3 => "Coral"
+}
+
+// "You bid" or "Agnes bids".
+pub fn does(seat: Seat, verb: Str) -> Text {
+  if seat == player { "{name(seat)} {verb}" } else { "{name(seat)} {verb}s" }
+}
+
+fn signed(number: Int) -> Text {
+  if number > 0 { "+{number}" } else { "{number}" }
+}
+
+fn column(text: Str) -> Text { text.pad_start(7) }
+
+fn row_title(seat: Seat) -> Text { "  {name(seat).pad_end(6)}" }
+
+pub fn hand(held: [Card]) -> Text {
+  var groups = List<Text>()
+  for suit in Suit.all {
+    ranks = held.filter(card => card.suit == suit).map(card => "{card.rank}").sorted()
+    if not ranks.is_empty() { groups.push("{suit.title} {ranks.join(" ")}") }
+  }
+
+  "Your hand: {groups.join(" | ")}"
+}
+
+// The swell at each seat, in this trick and in those that the waves so far will reach.
+pub fn swell_chart(position: Board, bids: Bids) -> List<Text> {
+  now = position.trick()
+  end = if position.plays.last() is some(play) { min(play.trick + wave_life, hand_size) } else { 1 }
+  var heading = "  Swell   {" ".repeat(13)}{column("now")}"
+  for later in now + 1..end { heading.add(column("#{later + 1}")) }
+  var lines: List<Text> = ["{heading}   tricks"]
+  for seat in 0..seat_count {
+    var line = "{row_title(seat)}  {gauge(position.swell.at(now, seat))}"
+    for trick in now..end { line.add(column(signed(position.swell.at(trick, seat)))) }
+    lines.push("{line}   {position.taken[seat]} of {bids[seat]}")
+  }
+
+  lines
+}
+
+// Draws a trough to the left of the waterline, and a crest to the right.
+fn gauge(height: Int) -> Text {
+  trough = "v".repeat(max(-height, 0)).pad_start(6, '~')
+  crest = "^".repeat(max(height, 0)).pad_end(6, '~')
+  "{trough}|{crest}"
+}
+
+// The last card that was played, with the sum that makes its strength.
+pub fn last_play(position: Board) -> Text {
+  at = position.plays.size - 1
+  play = position.plays[at]
+  swell = play.strength - play.card.rank
+  sum = "{play.card.rank} {if swell < 0 { "-" } else { "+" }} {swell.abs()} = {play.strength}"
+  follows = play.card.suit == position.plays[at - at % seat_count].card.suit
+  picture = if follows { strength_bar(play) } else { "(off suit)" }
+  wave = "wave +{wave_size(play.card.rank)} to {name(seat_after(play.seat))}"
+  "{row_title(play.seat)}  {"{play.card}".pad_end(10)}{sum.pad_end(12)}{picture.pad_end(16)}{wave}"
+}
+
+// Draws the rank as #, with + for what the swell added and a dot for what it took away.
+fn strength_bar(play: Play) -> Text {
+  rank = play.card.rank
+  if play.strength >= rank {
+    return "{"#".repeat(rank)}{"+".repeat(play.strength - rank)}"
+  }
+
+  "#".repeat(max(play.strength, 0)).pad_end(rank, '.')
+}
+
+pub fn trick_result(trick: [Play]) -> Text {
+  best = trick[winner(trick)]
+  rivals = trick.filter(play => play.card.suit == best.card.suit and play.seat != best.seat)
+  var text = "{does(best.seat, "take")} the trick"
+  if rivals.any(play => play.strength == best.strength) { text.add(", as the first in a tie") }
+  if rivals.max_by(play => play.card.rank) is some(rival) and rival.card.rank > best.card.rank {
+    return "{text}. The swell carried {best.card} past {rival.card}!"
+  }
+
+  "{text}."
+}
+
+// What the player needs to know to choose a card.
+pub fn choices(view: View) -> List<Text> {
+  position = view.board
+  trick = position.open_trick()
+  legal = legal_cards(view.hand, position.suit_led()).sorted_by(card => card.code())
+  if position.suit_led() is some(led) and not legal.any(card => card.suit == led) {
+    return [hand(view.hand), "You have no {led.title}, so play any card. Only its wave counts."]
+  }
+
+  swell = "The swell at your seat is {signed(position.swell.at(position.trick(), view.seat))}"
+  aim = if trick.is_empty() { "you lead" } else { "{trick[winner(trick)].strength} is to beat" }
+  strengths = legal.map(card => {
+    mark = if not trick.is_empty() and position.would_be_ahead(card) { " (ahead)" } else { "" }
+    "{card.code()} = {position.strength(card)}{mark}"
+  })
+
+  [hand(view.hand), "{swell}, and {aim}.", "Strengths: {strengths.join(", ")}"]
+}
+
+// The scores after a deal, where `totals` already includes it.
+pub fn scores(bids: Bids, taken: [Int; seat_count], totals: [Int; seat_count]) -> List<Text> {
+  var lines: List<Text> = ["  Scores{["bid", "took", "points", "total"].map(column).join("")}"]
+  for seat, bid in bids {
+    cells = ["{bid}", "{taken[seat]}", signed(score.points(bid, taken[seat])), "{totals[seat]}"]
+    lines.push("{row_title(seat)}{cells.map(cell => column(cell)).join("")}")
+  }
+
+  lines
+}
+
+pub fn game_result(totals: [Int; seat_count]) -> Text {
+  best = totals.max() else panic("there are four totals")
+  var winners = List<Seat>()
+  for seat, total in totals {
+    if total == best { winners.push(seat) }
+  }
+
+  points = best.with_noun("point", "points")
+  if winners is [only] { return "{does(only, "win")} with {points}." }
+  "{winners.map(seat => "{name(seat)}").join(" and ")} share the win with {points}."
+}

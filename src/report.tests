@@ -1,0 +1,65 @@
+import ./deal { Deal }
+import ./helpers { board_after }
+
+fn result_of(codes: Str) -> Text { trick_result(board_after(0, codes).plays) }
+
+// Deals the player this hand, and the others whatever is left.
+fn choices_after(leader: Seat, played: Str, codes: Str) -> List<Text> {
+  position = board_after(leader, played)
+  held = helpers.hand(codes)
+  rest = cards.deck().filter(card => not held.has(card) and not helpers.hand(played).has(card))
+  choices(Deal.of(position, [held, rest, [], []]).view(player))
+}
+
+expect hand(helpers.hand("t4 b9 t1 b2")) == "Your hand: Brass 2 9 | Tin 1 4"
+
+test "the chart shows the swell now and to come" {
+  expect swell_chart(board_after(0, "b9 b7 b4 b1 c1 c2 c3 c4"), [0, 1, 2, 3]) == [
+    "  Swell                    now     #4     #5   tricks",
+    "  You     ~~~~~~|^^~~~~     +2     -2     -2   1 of 0",
+    "  Agnes   ~~~~~~|^~~~~~     +1     -2     -1   1 of 1",
+    "  Bruno   ~~~~~v|~~~~~~     -1     -1     -1   0 of 2",
+    "  Coral   ~~~~~~|^^~~~~     +2     +1     -1   0 of 3",
+  ]
+}
+
+test "a play shows its rank, the swell and its strength" {
+  expect last_play(board_after(0, "b9 b7"))
+    == "  Agnes   Brass 7   7 + 3 = 10  #######+++      wave +3 to Bruno"
+  expect last_play(board_after(0, "b9 b7 b8 b1 c5"))
+    == "  Bruno   Copper 5  5 - 3 = 2   ##...           wave +2 to Coral"
+  expect last_play(board_after(0, "b9 b7 b8 b1 c1"))
+    == "  Bruno   Copper 1  1 - 3 = -2  .               wave +1 to Coral"
+  expect last_play(board_after(2, "b1 t2"))
+    == "  Coral   Tin 2     2 + 1 = 3   (off suit)      wave +1 to You"
+}
+
+test "a trick's result says when a tie or the swell decided it" {
+  expect result_of("b9 b1 b2 t9") == "You take the trick."
+  expect result_of("b9 b6 b1 b2") == "You take the trick, as the first in a tie."
+  expect result_of("b9 b7 b1 b2")
+    == "Agnes takes the trick. The swell carried Brass 7 past Brass 9!"
+}
+
+test "the player's choices come with their strengths" {
+  expect choices_after(0, "", "t1 b2")[1..]
+    == ["The swell at your seat is 0, and you lead.", "Strengths: b2 = 2, t1 = 1"]
+  expect choices_after(3, "b8", "b6 t9 b5")[1..]
+    == ["The swell at your seat is +3, and 8 is to beat.", "Strengths: b5 = 8, b6 = 9 (ahead)"]
+  expect choices_after(3, "b8", "t9")[1..]
+    == ["You have no Brass, so play any card. Only its wave counts."]
+}
+
+test "the scores show each bid beside what came of it" {
+  expect scores([2, 0, 3, 3], [2, 0, 6, 1], [14, 22, -6, 0]) == [
+    "  Scores    bid   took points  total",
+    "  You         2      2    +14     14",
+    "  Agnes       0      0    +10     22",
+    "  Bruno       3      6     -6     -6",
+    "  Coral       3      1     -4      0",
+  ]
+}
+
+expect game_result([14, 2, 0, -4]) == "You win with 14 points."
+expect game_result([-4, -2, -6, -4]) == "Agnes wins with -2 points."
+expect game_result([12, 2, 12, 0]) == "You and Bruno share the win with 12 points."
