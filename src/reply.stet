@@ -1,0 +1,32 @@
+// Makes sense of the lines that the player types.
+import ./cards { Card, Suit }
+import ./deal { legal_cards, refusal }
+import ./score { Bid }
+
+// A line that can't be accepted, with what to tell the player.
+pub data Mistake { advice: Text }
+
+pub fn read_bid(line: Str) -> Bid {
+  if line.to_int() is some(number) and Bid.of(number) is some(bid) { return bid }
+  fail Mistake { advice: "Type a number from 0 to 9, or help." }
+}
+
+// Accepts a card's name, its rank alone if that's enough, or an empty line if there's no choice.
+pub fn read_card(line: Str, hand: [Card], led: Suit?) -> Card {
+  claim if succeeds { refusal(hand, led, result) is none }
+
+  if Card.parse(line) is some(card) {
+    return match refusal(hand, led, card) {
+      none => card
+      :not_held => fail Mistake { advice: "You don't hold {card}." }
+      :must_follow(suit) => fail Mistake {
+        advice: "You have {suit.title}, so you must follow suit.",
+      }
+    }
+  }
+
+  legal = legal_cards(hand, led)
+  if legal.filter(card => line.is_empty() or line == "{card.rank}") is [card] { return card }
+  codes = legal.map(card => card.code()).sorted()
+  fail Mistake { advice: "Type one of {codes.join(" ")}, or help." }
+}
