@@ -107,7 +107,7 @@ pub fn choices(view: View) -> List<Text> {
   aim = if trick.is_empty() { "you lead" } else { "{trick[winner(trick)].strength} is to beat" }
   strengths = legal.map(card => {
     mark = if not trick.is_empty() and position.would_be_ahead(card) { " (ahead)" } else { "" }
-    "{card.code()} = {position.strength(card)}{mark}"
+    "{card.code()}={position.strength(card)}{mark}"
   })
 
   [hand(view.hand), "{swell}, and {aim}.", "Strengths: {strengths.join(", ")}"]

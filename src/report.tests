@@ -43,9 +43,9 @@ test "a trick's result says when a tie or the swell decided it" {
 
 test "the player's choices come with their strengths" {
   expect choices_after(0, "", "t1 b2")[1..]
-    == ["The swell at your seat is 0, and you lead.", "Strengths: b2 = 2, t1 = 1"]
+    == ["The swell at your seat is 0, and you lead.", "Strengths: b2=2, t1=1"]
   expect choices_after(3, "b8", "b6 t9 b5")[1..]
-    == ["The swell at your seat is +3, and 8 is to beat.", "Strengths: b5 = 8, b6 = 9 (ahead)"]
+    == ["The swell at your seat is +3, and 8 is to beat.", "Strengths: b5=8, b6=9 (ahead)"]
   expect choices_after(3, "b8", "t9")[1..]
     == ["You have no Brass, so play any card. Only its wave counts."]
 }

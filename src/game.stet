@@ -1,0 +1,123 @@
+// Runs a game: deals the cards, asks each seat in turn, and prints the log.
+import arrays
+import io
+import random { Rng }
+import ./cards { Card, hand_size, seat_after, seat_count }
+import ./deal { Deal, View }
+import ./opponent { Samples }
+import ./reply { Mistake }
+import ./report { does, player }
+import ./score { Bid, Bids }
+
+const help_file: [u8] = embed "help.txt"
+
+pub type DealCount = Int where it >= 1
+
+// The player typed quit, or the input ended.
+pub data Left {}
+
+type Game { input: io.Reader, samples: Samples, shuffler: Rng, thinker: Rng }
+
+pub fn play(seed: Int, deal_count: DealCount, samples: Samples) {
+  // Shuffling has its own generator, so a seed gives the same hands however they're played.
+  var game = Game {
+    input: io.stdin(),
+    samples,
+    shuffler: random.stream(seed, 0),
+    thinker: random.stream(seed, 1),
+  }
+
+  Console.print("TRICKS ON THE SWELL (seed {seed})\n")
+  print_help()
+  var totals = [0; seat_count]
+  for index in 0..deal_count {
+    leader = seat_after(player, index % seat_count)
+    Console.print("\n=== Deal {index + 1} of {deal_count}. {does(leader, "lead")}. ===")
+    var dealt = Deal.shuffled(leader, edit game.shuffler)
+    bids = game.take_bids(dealt)
+    while not dealt.board.is_over() { game.play_trick(edit dealt, bids) }
+    for seat, bid in bids { totals[seat] += score.points(bid, dealt.board.taken[seat]) }
+    Console.print("")
+    print_lines(report.scores(bids, dealt.board.taken, totals))
+  }
+
+  Console.print("\n{report.game_result(totals)}")
+}
+
+fn Game.take_bids(edit self, dealt: Deal) -> Bids {
+  Console.print(report.hand(dealt.hands[player]))
+  var so_far: [Bid?; seat_count] = [none; seat_count]
+  for step in 0..seat_count {
+    seat = seat_after(dealt.board.turn, step)
+    bid = if seat == player {
+      @ask_bid()
+    } else {
+      opponent.choose_bid(dealt.view(seat), so_far, @samples, edit @thinker)
+    }
+
+    so_far[seat] = bid
+    Console.print("{does(seat, "bid")} {bid}.")
+  }
+
+  arrays.map(so_far, bid => bid else panic("every seat has bid"))
+}
+
+fn Game.play_trick(edit self, edit dealt: Deal, bids: Bids) {
+  Console.print("\n--- Trick {dealt.board.trick() + 1} of {hand_size} ---")
+  print_lines(report.swell_chart(dealt.board, bids))
+  Console.print("")
+  for _ in 0..seat_count {
+    view = dealt.view(dealt.board.turn)
+    card = if view.seat == player {
+      @ask_card(view)
+    } else {
+      opponent.choose_card(view, bids, @samples, edit @thinker)
+    }
+
+    dealt.play(card) catch _ { panic("only a legal card is ever chosen") }
+    Console.print(report.last_play(dealt.board))
+  }
+
+  Console.print(report.trick_result(dealt.board.last_trick()))
+}
+
+fn Game.ask_bid(edit self) -> Bid {
+  loop {
+    line = @ask("How many tricks will you take?")
+    return reply.read_bid(line) catch mistake {
+      Console.print(mistake.advice)
+      continue
+    }
+  }
+}
+
+fn Game.ask_card(edit self, view: View) -> Card {
+  print_lines(report.choices(view))
+  loop {
+    line = @ask("Your card?")
+    return reply.read_card(line, view.hand, view.board.suit_led()) catch mistake {
+      Console.print(mistake.advice)
+      continue
+    }
+  }
+}
+
+// Returns the player's answer, after dealing with the commands that work at any question.
+fn Game.ask(edit self, question: Str) -> Text {
+  loop {
+    Console.print(question)
+    typed = @input.read_line() else fail Left {}
+    line = typed.utf8_lossy().trim().lower_ascii()
+    match line {
+      "quit" | "q" => fail Left {}
+      "help" | "?" => print_help()
+      else => return line
+    }
+  }
+}
+
+fn print_help() { Console.print(help_file.trim_end().utf8_lossy()) }
+
+fn print_lines(lines: [Text]) {
+  for line in lines { Console.print(line) }
+}
