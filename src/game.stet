@@ -16,15 +16,17 @@ pub type DealCount = Int where it >= 1
 // The player typed quit, or the input ended.
 pub data Left {}
 
-type Game { input: io.Reader, samples: Samples, shuffler: Rng, thinker: Rng }
+type Game { input: io.Reader, samples: Samples, shuffler: Rng, thinker: Rng, adviser: Rng }
 
 pub fn play(seed: Int, deal_count: DealCount, samples: Samples) {
-  // Shuffling has its own generator, so a seed gives the same hands however they're played.
+  // The generators are separate so that a seed gives the same hands however they're played, and so
+  // that a hint doesn't change what the opponents do.
   var game = Game {
     input: io.stdin(),
     samples,
     shuffler: random.stream(seed, 0),
     thinker: random.stream(seed, 1),
+    adviser: random.stream(seed, 2),
   }
 
   Console.print("TRICKS ON THE SWELL (seed {seed})\n")
@@ -49,10 +51,11 @@ fn Game.take_bids(edit self, dealt: Deal) -> Bids {
   var so_far: [Bid?; seat_count] = [none; seat_count]
   for step in 0..seat_count {
     seat = seat_after(dealt.board.turn, step)
+    view = dealt.view(seat)
     bid = if seat == player {
-      @ask_bid()
+      @ask_bid(view, so_far)
     } else {
-      opponent.choose_bid(dealt.view(seat), so_far, @samples, edit @thinker)
+      opponent.choose_bid(view, so_far, @samples, edit @thinker)
     }
 
     so_far[seat] = bid
@@ -69,7 +72,7 @@ fn Game.play_trick(edit self, edit dealt: Deal, bids: Bids) {
   for _ in 0..seat_count {
     view = dealt.view(dealt.board.turn)
     card = if view.seat == player {
-      @ask_card(view)
+      @ask_card(view, bids)
     } else {
       opponent.choose_card(view, bids, @samples, edit @thinker)
     }
@@ -81,9 +84,15 @@ fn Game.play_trick(edit self, edit dealt: Deal, bids: Bids) {
   Console.print(report.trick_result(dealt.board.last_trick()))
 }
 
-fn Game.ask_bid(edit self) -> Bid {
+fn Game.ask_bid(edit self, view: View, so_far: [Bid?; seat_count]) -> Bid {
   loop {
     line = @ask("How many tricks will you take?")
+    if line == "hint" {
+      bid = opponent.choose_bid(view, so_far, @samples, edit @adviser)
+      Console.print("An old hand would bid {bid}.")
+      continue
+    }
+
     return reply.read_bid(line) catch mistake {
       Console.print(mistake.advice)
       continue
@@ -91,10 +100,16 @@ fn Game.ask_bid(edit self) -> Bid {
   }
 }
 
-fn Game.ask_card(edit self, view: View) -> Card {
+fn Game.ask_card(edit self, view: View, bids: Bids) -> Card {
   print_lines(report.choices(view))
   loop {
     line = @ask("Your card?")
+    if line == "hint" {
+      card = opponent.choose_card(view, bids, @samples, edit @adviser)
+      Console.print("An old hand would play {card}.")
+      continue
+    }
+
     return reply.read_card(line, view.hand, view.board.suit_led()) catch mistake {
       Console.print(mistake.advice)
       continue

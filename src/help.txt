@@ -13,4 +13,4 @@ once around the table, a seat each trick, as a crest and a trough by turns:
 The swell is the sum of the waves at a seat. It can't move a card that's down.
 
 Type a card as b7 or brass 7, or just press Enter if you have no choice.
-You can also type help or quit.
+You can also type hint, help or quit.
