@@ -1,4 +1,4 @@
-Bid how many of the 9 tricks you'll take. An exact bid scores 10, plus 2 a
+Bid how many of the 9 tricks you'll take. An exact bid scores 5, plus 5 a
 trick. A miss costs 2 for each trick that you're off.
 
 Follow suit if you can. The strongest bell of the suit led takes the trick, and

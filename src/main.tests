@@ -67,7 +67,7 @@ fn Referee.see_winner(edit self, seat: Int) {
 
 fn Referee.see_score(edit self, seat: Int, row: [Int]) {
   (bid, taken) = (@bids[seat], @taken[seat])
-  points = if bid == taken { 10 + 2 * bid } else { -2 * (bid - taken).abs() }
+  points = if bid == taken { 5 + 5 * bid } else { -2 * (bid - taken).abs() }
   @totals[seat] += points
   @scores_seen += 1
   expect @played.size == 36

@@ -51,10 +51,10 @@ test "the player's choices come with their strengths" {
 }
 
 test "the scores show each bid beside what came of it" {
-  expect scores([2, 0, 3, 3], [2, 0, 6, 1], [14, 22, -6, 0]) == [
+  expect scores([2, 0, 3, 3], [2, 0, 6, 1], [15, 22, -6, 0]) == [
     "  Scores    bid   took points  total",
-    "  You         2      2    +14     14",
-    "  Agnes       0      0    +10     22",
+    "  You         2      2    +15     15",
+    "  Agnes       0      0     +5     22",
     "  Bruno       3      6     -6     -6",
     "  Coral       3      1     -4      0",
   ]
