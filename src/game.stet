@@ -4,7 +4,7 @@ import io
 import random { Rng }
 import ./cards { Card, hand_size, seat_after, seat_count }
 import ./deal { Deal, View }
-import ./opponent { Samples }
+import ./opponent { Level }
 import ./reply { Mistake }
 import ./report { does, player }
 import ./score { Bid, Bids }
@@ -16,14 +16,14 @@ pub type DealCount = Int where it >= 1
 // The player typed quit, or the input ended.
 pub data Left {}
 
-type Game { input: io.Reader, samples: Samples, shuffler: Rng, thinker: Rng, adviser: Rng }
+type Game { input: io.Reader, level: Level, shuffler: Rng, thinker: Rng, adviser: Rng }
 
-pub fn play(seed: Int, deal_count: DealCount, samples: Samples) {
+pub fn play(seed: Int, deal_count: DealCount, level: Level) {
   // The generators are separate so that a seed gives the same hands however they're played, and so
   // that a hint doesn't change what the opponents do.
   var game = Game {
     input: io.stdin(),
-    samples,
+    level,
     shuffler: random.stream(seed, 0),
     thinker: random.stream(seed, 1),
     adviser: random.stream(seed, 2),
@@ -55,7 +55,7 @@ fn Game.take_bids(edit self, dealt: Deal) -> Bids {
     bid = if seat == player {
       @ask_bid(view, so_far)
     } else {
-      opponent.choose_bid(view, so_far, @samples, edit @thinker)
+      opponent.choose_bid(view, so_far, @level.samples, edit @thinker)
     }
 
     so_far[seat] = bid
@@ -74,7 +74,7 @@ fn Game.play_trick(edit self, edit dealt: Deal, bids: Bids) {
     card = if view.seat == player {
       @ask_card(view, bids)
     } else {
-      opponent.choose_card(view, bids, @samples, edit @thinker)
+      opponent.choose_card(view, bids, @level.samples, edit @thinker)
     }
 
     dealt.play(card) catch _ { panic("only a legal card is ever chosen") }
@@ -88,7 +88,7 @@ fn Game.ask_bid(edit self, view: View, so_far: [Bid?; seat_count]) -> Bid {
   loop {
     line = @ask("How many tricks will you take?")
     if line == "hint" {
-      bid = opponent.choose_bid(view, so_far, @samples, edit @adviser)
+      bid = opponent.choose_bid(view, so_far, Level.hard.samples, edit @adviser)
       Console.print("An old hand would bid {bid}.")
       continue
     }
@@ -105,7 +105,7 @@ fn Game.ask_card(edit self, view: View, bids: Bids) -> Card {
   loop {
     line = @ask("Your card?")
     if line == "hint" {
-      card = opponent.choose_card(view, bids, @samples, edit @adviser)
+      card = opponent.choose_card(view, bids, Level.hard.samples, edit @adviser)
       Console.print("An old hand would play {card}.")
       continue
     }

@@ -98,7 +98,7 @@ fn Referee.see_line(edit self, line: Str) {
 test "whole games keep to the rules" with scenarios {
   seed = each(0..10)
   with_game(() => {
-    run = run_command("--seed {seed} --deals 5 --samples 3", input: blind_player(seed, 5))
+    run = run_command("--seed {seed} --deals 5 --level medium", input: blind_player(seed, 5))
     var referee = Referee {}
     for line in run.stdout.lines() { referee.see_line(line) }
 
@@ -115,8 +115,8 @@ fn opening_hands(log: Str) -> List<Text> {
 
 test "a seed gives the same hands, however they're played" with scenarios {
   with_game(() => {
-    first = run_command("--seed 7 --samples 2", input: blind_player(0, 4)).stdout
-    second = run_command("--seed 7 --samples 3", input: blind_player(5, 4)).stdout
+    first = run_command("--seed 7 --level easy", input: blind_player(0, 4)).stdout
+    second = run_command("--seed 7 --level medium", input: blind_player(5, 4)).stdout
 
     expect Set.of(opening_hands(first)).size == 4
     expect opening_hands(first) == opening_hands(second)
@@ -125,7 +125,7 @@ test "a seed gives the same hands, however they're played" with scenarios {
 
 test "a hint suggests a move, and changes nothing else" with scenarios {
   with_game(() => {
-    arguments = "--seed 3 --deals 1 --samples 5"
+    arguments = "--seed 3 --deals 1 --level medium"
     plain = run_command(arguments, input: blind_player(2, 1)).stdout
     hinted = run_command(arguments, input: "hint\n2\nhint\n{blind_player(2, 1)[2..]}").stdout
     var lines = hinted.lines()
@@ -141,7 +141,7 @@ test "a hint suggests a move, and changes nothing else" with scenarios {
 test "the player can leave by quitting, or by ending the input" with scenarios {
   input = each("", "quit\n3\n", " Q \r\n", "2\nquit\n", "2")
   with_game(() => {
-    run = run_command("--seed 1 --samples 2", input: input)
+    run = run_command("--seed 1 --level easy", input: input)
 
     expect run.exit_code == 0
     expect run.stdout.ends_with("?\nYou leave the table, and the bells fall quiet.\n")
@@ -151,7 +151,7 @@ test "the player can leave by quitting, or by ending the input" with scenarios {
 test "a bad line or a call for help is answered, and the question is asked again" with scenarios {
   question = "How many tricks will you take?\n"
   with_game(() => {
-    log = run_command("--seed 1 --samples 2", input: concat([[0xff, 0x1b], "\nhelp\n3\n"])).stdout
+    log = run_command("--seed 1 --level easy", input: concat([[0xff, 0x1b], "\nhelp\n3\n"])).stdout
 
     expect log.contains("{question}Type a number from 0 to 9, or help.\n{question}Bid how many")
     expect log.contains("{question}You bid 3.\n")
@@ -159,7 +159,7 @@ test "a bad line or a call for help is answered, and the question is asked again
 }
 
 test "a bad option is refused" with scenarios {
-  arguments = each("--deals 0", "--samples 0", "--seed x", "extra")
+  arguments = each("--deals 0", "--level 0", "--seed x", "extra")
   with_game(() => {
     expect run_command(arguments) is CommandResult { exit_code: 2, stdout: "", .. }
   })

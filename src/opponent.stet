@@ -8,7 +8,13 @@ import ./imagine { imagine_deals }
 import ./score { Bid, Bids }
 
 // How many deals to imagine for each decision.
-pub type Samples = Int where 1 <= it <= 100_000
+pub type Samples = Size where it >= 1
+
+pub table Level | samples: Samples {
+  easy          | 1
+  medium        | 8
+  hard          | 200
+}
 
 // What to expect of a seat that hasn't bid yet.
 const usual_bid: Bid = hand_size / seat_count
