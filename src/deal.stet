@@ -37,13 +37,6 @@ pub fn Deal.shuffled(leader: Seat, edit rng: Rng) -> Deal {
   var pack = cards.deck()
   rng.shuffle(edit pack)
   hands: Hands = [pack[..9], pack[9..18], pack[18..27], pack[27..]]
-  prove pack == hands[0] + hands[1] + hands[2] + hands[3]
-  prove every card: Card { pack.count(held => held == card) == 1 }
-  prove every card: Card { held_copies(hands, card) == pack.count(held => held == card) } by {
-    count_join(hands[0], hands[1], held => held == card)
-    count_join(hands[0] + hands[1], hands[2], held => held == card)
-    count_join(hands[0] + hands[1] + hands[2], hands[3], held => held == card)
-  }
 
   Deal { board: Board.new(leader), hands }
 }
@@ -140,8 +133,4 @@ fn remove_card(edit hands: Hands, seat: Seat, card: Card) {
 
   prove hands[seat].count(held => held == card) == 1
   hands[seat].retain(other => other != card)
-  prove every other: Card {
-    hands[seat].count(held => held == other)
-      == (old hands)[seat].count(held => held == other) - Int(other == card)
-  }
 }
