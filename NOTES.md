@@ -15,3 +15,13 @@ SPEC.md is a short brief, so these were decided here. README.md gives the rules 
 5. Opponents never see anyone's hand but their own.
 6. No card is lost, or played twice.
 7. An exact bid always scores more than a missed one.
+
+## Other rules
+- A rank alone plays a card if just one legal card has that rank, and an empty line plays the only legal card. Case and spaces in a card don't matter, and the rank may come first.
+- A line that can't be accepted gets a reason, and the question is asked again.
+- `quit`, `q` or the end of the input leaves the game with exit code 0. A bad option, or input that can't be read, exits with 2. Nothing is saved.
+- Bids are open, and needn't add up to 9.
+- Players with the same highest total share the win.
+- An opponent bids for its own points, and plays for its lead over the other three in that deal, so it will spoil a rival's bid.
+- A hint is what a hard opponent would do with your view. Asking for one changes nothing else in the game.
+- Without `--seed`, the game picks one, and prints it in its first line.
