@@ -1,5 +1,4 @@
 // Runs a game: deals the cards, asks each seat in turn, and prints the log.
-import arrays
 import io
 import random { Rng }
 import ./cards { Card, hand_size, seat_after, seat_count }
@@ -48,7 +47,7 @@ pub fn play(seed: Int, deal_count: DealCount, level: Level) {
 
 fn Game.take_bids(edit self, dealt: Deal) -> Bids {
   Console.print(report.hand(dealt.hands[player]))
-  var so_far: [Bid?; seat_count] = [none; seat_count]
+  var so_far: [Bid?; seat_count] = [none; seat_count], bids: Bids = [0; seat_count]
   for step in 0..seat_count {
     seat = seat_after(dealt.board.turn, step)
     view = dealt.view(seat)
@@ -59,10 +58,11 @@ fn Game.take_bids(edit self, dealt: Deal) -> Bids {
     }
 
     so_far[seat] = bid
+    bids[seat] = bid
     Console.print("{does(seat, "bid")} {bid}.")
   }
 
-  arrays.map(so_far, bid => bid else panic("every seat has bid"))
+  bids
 }
 
 fn Game.play_trick(edit self, edit dealt: Deal, bids: Bids) {
