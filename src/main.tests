@@ -1,6 +1,5 @@
 // These tests run the real main on a simulated machine.
 import server/scenarios { CommandResult, run_command }
-import ./report
 
 fn with_game(scene: fn()) { scenarios.run(main, autostart: false, scene) }
 
@@ -20,6 +19,18 @@ fn number(word: Str) -> Int {
   word.trim_suffix(".").to_int() else panic("that isn't a number")
 }
 
+fn seat_named(word: Str) -> Int? { names.find_where(name => name == word) }
+
+// Reads "Brass 2 9 | Tin 1" as Brass 2, Brass 9 and Tin 1.
+fn cards_listed(words: [Str]) -> Set<Text> {
+  var listed = Set<Text>()
+  for group in words.split_where(word => word == "|") {
+    for rank in group[1..] { listed.add("{group[0]} {rank}") }
+  }
+
+  listed
+}
+
 data Wave { seat: Int, height: Int, seats_left: Int }
 data Bell { seat: Int, suit: Text, strength: Int }
 
@@ -27,6 +38,8 @@ data Bell { seat: Int, suit: Text, strength: Int }
 // program's code.
 type Referee {
   turn: Int = 0,
+  hand: Set<Text> = Set(),  // The player's, which is the only one that the log shows.
+  bids_seen: Int = 0,
   waves: List<Wave> = [],
   trick: List<Bell> = [],
   played: Set<Text> = Set(),
@@ -37,12 +50,39 @@ type Referee {
   scores_seen: Int = 0,
 }
 
-fn Referee.swell(self, seat: Int) -> Int {
-  @waves.sum(wave => if wave.seat == seat { wave.height } else { 0 })
+// The swell at the seat, now or this many tricks later.
+fn Referee.swell(self, seat: Int, later: Int = 0) -> Int {
+  arriving = @waves.filter(wave => wave.seats_left >= later and (wave.seat + later) % 4 == seat)
+  arriving.sum(wave => if later % 2 == 0 { wave.height } else { -wave.height })
+}
+
+fn Referee.see_hand(edit self, shown: Set<Text>) {
+  if @bids_seen == 0 {
+    expect shown.size == 9
+    @hand = shown
+  }
+
+  expect shown == @hand
+}
+
+// Bidding starts with the leader and goes once around, so it ends with the leader to play.
+fn Referee.see_bid(edit self, seat: Int, bid: Int) {
+  expect seat == @turn and @bids_seen < 4
+  @bids[seat] = bid
+  @bids_seen += 1
+  @turn = (seat + 1) % 4
+}
+
+fn Referee.see_chart_row(self, seat: Int, heights: [Int], taken: Int, bid: Int) {
+  expect taken == @taken[seat] and bid == @bids[seat]
+  expect heights.size == if @played.is_empty() { 1 } else { min(3, 9 - @taken.sum()) }
+  for later, height in heights { expect height == @swell(seat, later) }
 }
 
 fn Referee.see_card(edit self, seat: Int, suit: Str, rank: Int, strength: Int) {
-  expect seat == @turn
+  expect seat == @turn and @bids_seen == 4
+  expect @hand.has("{suit} {rank}") == (seat == 0)
+  @hand.retain(held => held != "{suit} {rank}")
   expect strength == rank + @swell(seat)
   expect not @played.has("{suit} {rank}") and not @lacks.has((seat, "{suit}"))
   @played.add("{suit} {rank}")
@@ -74,22 +114,48 @@ fn Referee.see_score(edit self, seat: Int, row: [Int]) {
   expect row == [bid, taken, points, @totals[seat]]
 }
 
-fn Referee.see_line(edit self, line: Str) {
-  words = line.words().list()
-  if words is ["===", "Deal", count, ..] {
-    self = Referee { turn: (number(count) - 1) % 4, totals: @totals, scores_seen: @scores_seen }
+fn Referee.last_line(self) -> Text {
+  best = @totals.sorted()[3]
+  winners = [0, 1, 2, 3].filter(seat => @totals[seat] == best).map(seat => names[seat])
+  verb = if winners.size > 1 {
+    "share the win"
+  } else if winners == ["You"] {
+    "win"
+  } else {
+    "wins"
   }
 
-  first = words.first() else return
-  seat = names.find_where(name => name == first) else return
+  "{winners.join(" and ")} {verb} with {best.with_noun("point", "points")}."
+}
+
+fn Referee.see_line(edit self, line: Str) {
+  words = line.words().list()
+  match words {
+    ["===", "Deal", count, "of", _, leader, ..] => {
+      self = Referee { turn: (number(count) - 1) % 4, totals: @totals, scores_seen: @scores_seen }
+      expect seat_named(leader) == @turn
+    }
+    ["---", "Trick", count, ..] => { expect number(count) == @taken.sum() + 1 }
+    ["Your", "hand:", ..] => @see_hand(cards_listed(words[2..]))
+    ["Your", "card?"] => { expect @turn == 0 }
+    ["You", "don't", "hold", suit, rank] => { expect not @hand.has("{suit} {number(rank)}") }
+    [first, ..] if seat_named(first) is some(seat) => @see_seat_line(seat, line)
+    else => {}
+  }
+}
+
+fn Referee.see_seat_line(edit self, seat: Int, line: Str) {
+  words = line.words().list()
   match words[1..] {
-    ["bid" | "bids", bid] => @bids[seat] = number(bid)
+    ["bid" | "bids", bid] => @see_bid(seat, number(bid))
     [suit, rank, _, sign, swell, "=", strength, ..] => {
       expect number("{sign}{swell}") == @swell(seat)
       @see_card(seat, suit, number(rank), number(strength))
     }
     ["take" | "takes", ..] => @see_winner(seat)
-    [gauge, now, ..] if gauge.has('|') => { expect number(now) == @swell(seat) }
+    [_, .., taken, "of", bid] => {
+      @see_chart_row(seat, words[2..words.size - 3].map(number), number(taken), number(bid))
+    }
     [_, _, _, _] if line.starts_with("  ") => @see_score(seat, words[1..].map(number))
     else => {}
   }
@@ -105,7 +171,7 @@ test "whole games keep to the rules" with scenarios {
     expect run.exit_code == 0 and run.stderr == ""
     expect referee.scores_seen == 20
     expect referee.bids[0] == seed
-    expect run.stdout.ends_with("{report.game_result(referee.totals)}\n")
+    expect run.stdout.ends_with("\n{referee.last_line()}\n")
   })
 }
 
