@@ -1,5 +1,10 @@
 // These tests run the real main on a simulated machine.
+import random { Rng }
 import server/scenarios { CommandResult, run_command }
+import ./cards { Seat }
+import ./deal { Deal, legal_cards }
+import ./opponent { Samples, choose_bid, choose_card }
+import ./score { Bid, Bids }
 
 fn with_game(scene: fn()) { scenarios.run(main, autostart: false, scene) }
 
@@ -173,6 +178,112 @@ test "whole games keep to the rules" with scenarios {
     expect referee.bids[0] == seed
     expect run.stdout.ends_with("\n{referee.last_line()}\n")
   })
+}
+
+// A plain version of the game, which says what each opponent and each hint must come up with from
+// one seat's view, the bids made and the level. The player bids and plays at random, and `input` is
+// what they type. The referee can't judge this, since any legal move looks right to it.
+type PlainGame {
+  samples: Samples,
+  asks_hints: Bool,
+  thinker: Rng,
+  adviser: Rng,
+  whim: Rng,
+  input: Text = "",
+  moves: List<Text> = [],
+}
+
+fn PlainGame.bid(edit self, dealt: Deal, seat: Seat, so_far: [Bid?; 4]) -> Bid {
+  if seat != 0 {
+    return choose_bid(dealt.view(seat), so_far, @samples, edit @thinker)
+  }
+
+  if @asks_hints {
+    @input.add("hint\n")
+    @moves.push("hint {choose_bid(dealt.view(0), so_far, 200, edit @adviser)}")
+  }
+
+  bid = @whim.below(10)
+  @input.add("{bid}\n")
+  bid
+}
+
+fn PlainGame.card(edit self, dealt: Deal, bids: Bids) -> cards.Card {
+  seat = dealt.board.turn
+  if seat != 0 {
+    return choose_card(dealt.view(seat), bids, @samples, edit @thinker)
+  }
+
+  if @asks_hints {
+    @input.add("hint\n")
+    @moves.push("hint {choose_card(dealt.view(0), bids, 200, edit @adviser)}")
+  }
+
+  legal = legal_cards(dealt.hands[0], dealt.board.suit_led())
+  card = legal[@whim.below(legal.size)]
+  @input.add("{card}\n")
+  card
+}
+
+fn plain_game(seed: Int, deal_count: Int, samples: Samples, asks_hints: Bool = false) -> PlainGame {
+  var shuffler = random.stream(seed, 0)
+  var plain = PlainGame {
+    samples,
+    asks_hints,
+    thinker: random.stream(seed, 1),
+    adviser: random.stream(seed, 2),
+    whim: random.stream(seed, 3),
+  }
+
+  for index in 0..deal_count {
+    var dealt = Deal.shuffled(index % 4, edit shuffler), so_far: [Bid?; 4] = [none; 4]
+    var bids: Bids = [0; 4]
+    for step in 0..4 {
+      seat = (index + step) % 4
+      bids[seat] = plain.bid(dealt, seat, so_far)
+      so_far[seat] = bids[seat]
+      plain.moves.push("{names[seat]} {bids[seat]}")
+    }
+
+    for _ in 0..36 {
+      card = plain.card(dealt, bids)
+      plain.moves.push("{names[dealt.board.turn]} {card}")
+      dealt.play(card)
+    }
+  }
+
+  plain
+}
+
+fn moves_in(log: Str) -> List<Text> {
+  log.lines().filter_map(line => match line.trim_suffix(".").words().list() {
+    [name, "bid" | "bids", bid] => "{name} {bid}"
+    [name, suit, rank, _, _, _, "=", ..] => "{name} {suit} {rank}"
+    ["An", "old", "hand", "would", "bid", bid] => "hint {bid}"
+    ["An", "old", "hand", "would", "play", suit, rank] => "hint {suit} {rank}"
+    else => none
+  })
+}
+
+fn expect_same_moves(arguments: Str, plain: PlainGame) {
+  with_game(() => {
+    expect moves_in(run_command(arguments, input: plain.input).stdout) == plain.moves
+  })
+}
+
+test "each opponent moves by its own hand, the bids made and the level" with scenarios {
+  (level, samples) = each(("easy", 1), ("medium", 8))
+  seed = each(0..3)
+
+  expect_same_moves("--seed {seed} --level {level}", plain_game(seed, 4, samples))
+}
+
+test "opponents are hard unless a level is given" with scenarios {
+  expect_same_moves("--seed 1 --deals 1", plain_game(1, 1, 200))
+}
+
+test "a hint is what a hard opponent would do with the player's view" with scenarios {
+  expect_same_moves("--seed 2 --deals 2 --level easy", plain_game(2, 2, 1, asks_hints: true))
 }
 
 fn opening_hands(log: Str) -> List<Text> {
