@@ -64,6 +64,12 @@ pub fn Deal.view(self, seat: Seat) -> View {
   View { board: @board, seat, hand: @hands[seat] }
 }
 
+// A view is the same whatever the other three hands hold.
+pub proof fn view_hides_other_hands(one: Deal, other: Deal, seat: Seat) {
+  require identical(one.board, other.board) and one.hands[seat] == other.hands[seat]
+  claim identical(one.view(seat), other.view(seat))
+}
+
 // The cards that are in the other three hands.
 pub fn View.unseen(self) -> List<Card> {
   claim every card: Card {

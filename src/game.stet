@@ -1,7 +1,7 @@
 // Runs a game: deals the cards, asks each seat in turn, and prints the log.
 import io
 import random { Rng }
-import ./cards { Card, hand_size, seat_after, seat_count }
+import ./cards { Card, Seat, hand_size, seat_after, seat_count }
 import ./deal { Deal, View }
 import ./opponent { Level }
 import ./reply { Mistake }
@@ -18,6 +18,12 @@ pub data Left {}
 type Game { input: io.Reader, level: Level, shuffler: Rng, thinker: Rng, adviser: Rng }
 
 pub fn play(seed: Int, deal_count: DealCount, level: Level) {
+  // Opponents think at the level that was asked for, and know this deal's real bids as they play.
+  claim before opponent.choose_bid(view, _, samples, _) { samples == samples_for(view.seat, level) }
+  claim before opponent.choose_card(view, bids, samples, _) {
+    samples == samples_for(view.seat, level) and last Game.take_bids returned made and bids == made
+  }
+
   // The generators are separate so that a seed gives the same hands however they're played, and so
   // that a hint doesn't change what the opponents do.
   var game = Game {
@@ -45,7 +51,41 @@ pub fn play(seed: Int, deal_count: DealCount, level: Level) {
   Console.print("\n{report.game_result(totals)}")
 }
 
+// A choice that's made for the player's seat is a hint.
+spec fn samples_for(seat: Seat, level: Level) -> Int {
+  if seat == player { Level.hard.samples } else { level.samples }
+}
+
+spec fn is_view_of(view: View, dealt: Deal, seat: Seat) -> Bool {
+  view.seat == seat and view.hand == dealt.hands[seat] and identical(view.board, dealt.board)
+}
+
+// Bidding starts with the leader and goes around the table.
+spec fn bids_earlier(other: Int, seat: Int, leader: Int) -> Bool {
+  (other - leader + 4) % 4 < (seat - leader + 4) % 4
+}
+
 fn Game.take_bids(edit self, dealt: Deal) -> Bids {
+  // Whoever thinks about a bid, for an opponent or a hint, has the view of the next seat to bid.
+  claim before opponent.choose_bid(view, heard, samples, _) {
+    is_view_of(view, dealt, view.seat)
+      and samples == samples_for(view.seat, old @level)
+      and every other: Seat {
+        (heard[other] is not none) == bids_earlier(other, view.seat, dealt.board.turn)
+      }
+  }
+
+  // An opponent's bid is the one that it chose, having heard the real bids of those before it.
+  claim if succeeds {
+    every seat: Seat {
+      seat == player or any opponent.choose_bid(view, heard, _, _) returned bid {
+        view.seat == seat
+          and bid == result[seat]
+          and every other: Seat { heard[other] is none or heard[other] == result[other] }
+      }
+    }
+  }
+
   Console.print(report.hand(dealt.hands[player]))
   var so_far: [Bid?; seat_count] = [none; seat_count], bids: Bids = [0; seat_count]
   for step in 0..seat_count {
@@ -69,19 +109,32 @@ fn Game.play_trick(edit self, edit dealt: Deal, bids: Bids) {
   Console.print("\n--- Trick {dealt.board.trick() + 1} of {hand_size} ---")
   print_lines(report.swell_chart(dealt.board, bids))
   Console.print("")
-  for _ in 0..seat_count {
-    view = dealt.view(dealt.board.turn)
-    card = if view.seat == player {
-      @ask_card(view, bids)
-    } else {
-      opponent.choose_card(view, bids, @level.samples, edit @thinker)
-    }
+  for _ in 0..seat_count { @play_turn(edit dealt, bids) }
+  Console.print(report.trick_result(dealt.board.last_trick()))
+}
 
-    dealt.play(card) catch _ { panic("only a legal card is ever chosen") }
-    Console.print(report.last_play(dealt.board))
+fn Game.play_turn(edit self, edit dealt: Deal, bids: Bids) {
+  // Whoever thinks about a card, for an opponent or a hint, has the view of the seat to play.
+  claim before opponent.choose_card(view, known, samples, _) {
+    is_view_of(view, old dealt, old dealt.board.turn)
+      and known == bids
+      and samples == samples_for(view.seat, old @level)
   }
 
-  Console.print(report.trick_result(dealt.board.last_trick()))
+  // An opponent's card is the one that it chose.
+  claim if succeeds and old dealt.board.turn != player {
+    last opponent.choose_card returned card and dealt.board.plays.last()?.card == card
+  }
+
+  view = dealt.view(dealt.board.turn)
+  card = if view.seat == player {
+    @ask_card(view, bids)
+  } else {
+    opponent.choose_card(view, bids, @level.samples, edit @thinker)
+  }
+
+  dealt.play(card) catch _ { panic("only a legal card is ever chosen") }
+  Console.print(report.last_play(dealt.board))
 }
 
 fn Game.ask_bid(edit self, view: View, so_far: [Bid?; seat_count]) -> Bid {

@@ -13,6 +13,14 @@ data Options {
 Options is cli.Cli { level as "--level" }
 
 fn main() -> u8 {
+  claim before game.play(seed, deal_count, level) {
+    any cli.read<Options>(_, _, _, _, _) returned asked {
+      level == asked.level
+        and deal_count == asked.deals
+        and (asked.seed is none or asked.seed == seed)
+    }
+  }
+
   options = cli.read<Options>("swell") catch e { return cli.report(e) }
   seed = options.seed else Random.below(1_000_000_000)
   game.play(seed, options.deals, options.level) catch e {
