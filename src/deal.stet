@@ -13,6 +13,17 @@ pub type Deal { pub readonly board: Board, pub readonly hands: Hands }
   // Each card of the deck is in exactly one place.
   claim every card: Card { copies(@board.plays, @hands, card) == 1 }
 
+  // Each seat holds all that it hasn't played of its nine cards.
+  claim has_right_sizes(@board.plays, @hands)
+
+pub spec fn has_right_sizes(plays: [Play], hands: Hands) -> Bool {
+  every seat: Seat { hands[seat].size == cards_left(plays, seat) }
+}
+
+pub spec fn cards_left(plays: [Play], seat: Int) -> Int {
+  9 - plays.count(play => play.seat == seat)
+}
+
 pub spec fn honors_lacks(plays: [Play], hands: Hands) -> Bool {
   every seat: Seat {
     every card in hands[seat] { not shown_lack(plays, seat, card.suit) }
@@ -44,6 +55,7 @@ pub fn Deal.shuffled(leader: Seat, edit rng: Rng) -> Deal {
 pub fn Deal.of(take board: Board, take hands: Hands) -> Deal {
   proved require honors_lacks(board.plays, hands)
   proved require every card: Card { copies(board.plays, hands, card) == 1 }
+  proved require has_right_sizes(board.plays, hands)
   claim identical(result.board, old board) and result.hands == old hands
 
   Deal { board, hands }
@@ -53,6 +65,8 @@ pub fn Deal.of(take board: Board, take hands: Hands) -> Deal {
 pub type View { pub readonly board: Board, pub readonly seat: Seat, pub readonly hand: List<Card> }
   claim every card in @hand { not shown_lack(@board.plays, @seat, card.suit) }
   claim every card: Card { seen_copies(@board.plays, @hand, card) <= 1 }
+  claim @hand.size == cards_left(@board.plays, @seat)
+  claim every seat: Seat { cards_left(@board.plays, seat) >= 0 }
 
 pub spec fn seen_copies(plays: [Play], hand: [Card], card: Card) -> Int {
   plays.count(play => play.card == card) + hand.count(held => held == card)
@@ -76,8 +90,33 @@ pub fn View.unseen(self) -> List<Card> {
     result.count(other => other == card) + seen_copies(@board.plays, @hand, card) == 1
   }
 
-  cards.deck()
-    .filter(card => not @hand.has(card) and not @board.plays.any(play => play.card == card))
+  claim result.size + @hand.size + @board.plays.size == 36
+
+  deck = cards.deck()
+  unseen =
+    deck.filter(card => not @hand.has(card) and not @board.plays.any(play => play.card == card))
+  proof makes_up_deck(unseen, @board.plays, @hand, deck)
+  unseen
+}
+
+proof fn makes_up_deck(unseen: [Card], plays: [Play], hand: [Card], deck: [Card]) {
+  require every card: Card {
+    unseen.count(other => other == card) + seen_copies(plays, hand, card)
+      == deck.count(other => other == card)
+  }
+
+  claim unseen.size + hand.size + plays.size == deck.size
+
+  played = plays.map(play => play.card)
+  prove every card: Card {
+    played.count_of(card) == plays.count(play => play.card == card)
+  }
+
+  prove every card: Card {
+    (unseen + hand + played).count_of(card) == deck.count_of(card)
+  }
+
+  permutation_size(unseen + hand + played, deck)
 }
 
 pub type Refusal = not_held | must_follow(Suit)
@@ -114,7 +153,9 @@ pub fn Deal.play(edit self, card: Card) {
   // That card goes from that hand to the board, and no other card moves.
   claim if succeeds {
     @board.plays.size == earlier.size + 1
+      and @board.plays[..earlier.size] == earlier
       and @board.plays[earlier.size].card == card
+      and @board.plays[earlier.size].seat == old @board.turn
       and @hands[old @board.turn] == held.filter(other => other != card)
       and every seat: Seat { seat == old @board.turn or @hands[seat] == old @hands[seat] }
   }
@@ -136,6 +177,8 @@ fn remove_card(edit hands: Hands, seat: Seat, card: Card) {
   claim every other: Card {
     held_copies(hands, other) == held_copies(old hands, other) - Int(other == card)
   }
+
+  claim hands[seat].size == old hands[seat].size - 1
 
   prove hands[seat].count(held => held == card) == 1
   hands[seat].retain(other => other != card)

@@ -2,7 +2,7 @@
 import random
 import ./board { Board }
 import ./cards { Card, Seat }
-import ./deal { Deal, legal_cards }
+import ./deal { Deal, Hands, legal_cards }
 
 pub fn card(code: Str) -> Card { Card.parse(code) else panic("that isn't a card") }
 
@@ -12,6 +12,19 @@ pub fn board_after(leader: Seat, codes: Str) -> Board {
   var position = Board.new(leader)
   for played in hand(codes) { position.put(played) }
   position
+}
+
+// Gives one seat this hand, and the others the rest of the deck in order.
+pub fn deal_around(position: Board, seat: Seat, held: [Card]) -> Deal {
+  var rest = cards.deck()
+    .filter(card => not held.has(card) and not position.plays.any(play => play.card == card))
+  var hands: Hands = [[], [], [], []]
+  for other in reverse 0..4 {
+    size = 9 - position.plays.count(play => play.seat == other)
+    hands[other] = if other == seat { held } else { rest.split_off(rest.size - size) }
+  }
+
+  Deal.of(position, hands)
 }
 
 // A shuffled deal after this many cards have been played at random.

@@ -7,7 +7,7 @@
 import random { Rng }
 import ./board { Board, shown_lack }
 import ./cards { Card, Seat, hand_size, seat_count }
-import ./deal { Deal, Hands, View, held_copies, honors_lacks }
+import ./deal { Deal, Hands, View, cards_left, held_copies, honors_lacks }
 
 // How many of the unseen cards each seat has yet to be given.
 type Room = [Int; seat_count]
@@ -42,6 +42,7 @@ fn imagine_deal(view: View, unseen: [Card], edit counts: Counts, edit rng: Rng) 
     unseen.count(other => other == card) + deal.seen_copies(view.board.plays, view.hand, card) == 1
   }
 
+  proved require unseen.size + view.hand.size + view.board.plays.size == 36
   claim fits(result, view)
 
   var hands: Hands = [[], [], [], []], room = room_at_start(view)
@@ -53,6 +54,11 @@ fn imagine_deal(view: View, unseen: [Card], edit counts: Counts, edit rng: Rng) 
         == view.hand.count(held => held == other) + unseen[..at].count(held => held == other)
     }
 
+    invariant room[0] + room[1] + room[2] + room[3] == unseen.size - at
+    invariant every seat: Seat {
+      room[seat] >= 0 and hands[seat].size + room[seat] == cards_left(view.board.plays, seat)
+    }
+
     seat = choose_holder(view, unseen[at..], room, edit counts, edit rng)
     hands[seat].push(card)
     room[seat] -= 1
@@ -62,8 +68,20 @@ fn imagine_deal(view: View, unseen: [Card], edit counts: Counts, edit rng: Rng) 
 }
 
 fn room_at_start(view: View) -> Room {
+  claim every seat: Seat {
+    result[seat] == if seat == view.seat { 0 } else { cards_left(view.board.plays, seat) }
+  }
+
+  claim result[0] + result[1] + result[2] + result[3] == 36 - view.board.plays.size - view.hand.size
+
   var room = [hand_size; seat_count]
-  for play in view.board.plays { room[play.seat] -= 1 }
+  for at, play in view.board.plays {
+    invariant every seat: Seat { room[seat] == cards_left(view.board.plays[..at], seat) }
+    invariant room[0] + room[1] + room[2] + room[3] == 36 - at
+
+    room[play.seat] -= 1
+  }
+
   room[view.seat] = 0
   room
 }
@@ -75,6 +93,7 @@ fn may_hold(view: View, room: Room, seat: Seat, card: Card) -> Bool {
 // Chooses a seat for the first of the cards that are left.
 fn choose_holder(view: View, left: [Card], room: Room, edit counts: Counts, edit rng: Rng) -> Seat {
   require not left.is_empty()
+  claim room[result] > 0
   claim result != view.seat and not shown_lack(view.board.plays, result, left[0].suit)
 
   // There's always at least one way, since the real deal fits.

@@ -1,5 +1,5 @@
 import ./cards { Seat }
-import ./helpers { board_after, card, hand, random_position }
+import ./helpers { board_after, card, deal_around, hand, random_position }
 
 // Two tricks are left. Tin 8 leads with a strength of 9, and seat 3 can only throw a card away. Its
 // heavy card would lift seat 0's Tin 6 or 7 over the lead, and its light card wouldn't.
@@ -23,9 +23,7 @@ test "an opponent holds a big wave back from a rival who needs both tricks" {
 }
 
 fn opening_bid(codes: Str) -> Bid {
-  held = hand(codes)
-  rest = cards.deck().filter(other => not held.has(other))
-  dealt = Deal.of(board_after(1, ""), [held, rest[..9], rest[9..18], rest[18..]])
+  dealt = deal_around(board_after(1, ""), 0, hand(codes))
   var rng = random.new(1)
   choose_bid(dealt.view(0), [none; 4], 100, edit rng)
 }

@@ -1,14 +1,9 @@
-import ./deal { Deal }
-import ./helpers { board_after }
+import ./helpers { board_after, deal_around }
 
 fn result_of(codes: Str) -> Text { trick_result(board_after(0, codes).plays) }
 
-// Deals the player this hand, and the others whatever is left.
 fn choices_after(leader: Seat, played: Str, codes: Str) -> List<Text> {
-  position = board_after(leader, played)
-  held = helpers.hand(codes)
-  rest = cards.deck().filter(card => not held.has(card) and not helpers.hand(played).has(card))
-  choices(Deal.of(position, [held, rest, [], []]).view(player))
+  choices(deal_around(board_after(leader, played), player, helpers.hand(codes)).view(player))
 }
 
 expect hand(helpers.hand("t4 b9 t1 b2")) == "Your hand: Brass 2 9 | Tin 1 4"
@@ -42,11 +37,13 @@ test "a trick's result says when a tie or the swell decided it" {
 }
 
 test "the player's choices come with their strengths" {
-  expect choices_after(0, "", "t1 b2")[1..]
-    == ["The swell at your seat is 0, and you lead.", "Strengths: b2=2, t1=1"]
-  expect choices_after(3, "b8", "b6 t9 b5")[1..]
+  expect choices_after(0, "", "t1 b2 c1 c2 c3 s4 s5 s6 s7")[1..] == [
+    "The swell at your seat is 0, and you lead.",
+    "Strengths: b2=2, c1=1, c2=2, c3=3, s4=4, s5=5, s6=6, s7=7, t1=1",
+  ]
+  expect choices_after(3, "b8", "b6 t9 b5 c1 c2 c3 s1 s2 s3")[1..]
     == ["The swell at your seat is +3, and 8 is to beat.", "Strengths: b5=8, b6=9 (ahead)"]
-  expect choices_after(3, "b8", "t9")[1..]
+  expect choices_after(3, "b8", "t9 t1 t2 c1 c2 c3 s1 s2 s3")[1..]
     == ["You have no Brass, so play any card. Only its wave counts."]
 }
 
