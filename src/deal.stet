@@ -68,6 +68,17 @@ pub type View { pub readonly board: Board, pub readonly seat: Seat, pub readonly
   claim @hand.size == cards_left(@board.plays, @seat)
   claim every seat: Seat { cards_left(@board.plays, seat) >= 0 }
 
+  // Some deal fits what the seat has seen, though the view doesn't say which.
+  claim any hands: Hands {
+    could_be_dealt(@board.plays, hands) and hands[@seat] == @hand
+  }
+
+pub spec fn could_be_dealt(plays: [Play], hands: Hands) -> Bool {
+  honors_lacks(plays, hands)
+    and has_right_sizes(plays, hands)
+    and every card: Card { copies(plays, hands, card) == 1 }
+}
+
 pub spec fn seen_copies(plays: [Play], hand: [Card], card: Card) -> Int {
   plays.count(play => play.card == card) + hand.count(held => held == card)
 }
@@ -75,6 +86,7 @@ pub spec fn seen_copies(plays: [Play], hand: [Card], card: Card) -> Int {
 pub fn Deal.view(self, seat: Seat) -> View {
   claim identical(result.board, @board) and result.seat == seat and result.hand == @hands[seat]
 
+  prove could_be_dealt(@board.plays, @hands)
   View { board: @board, seat, hand: @hands[seat] }
 }
 

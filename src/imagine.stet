@@ -4,6 +4,8 @@
 // shuffling until a deal fits could take thousands of tries. So this counts the deals that each
 // choice leaves possible, and chooses in proportion. It never reaches a dead end, and every deal
 // that fits is equally likely.
+part proofs/imagine
+
 import random { Rng }
 import ./board { Board, shown_lack }
 import ./cards { Card, Seat, hand_size, seat_count }
@@ -20,9 +22,15 @@ pub fn imagine_deals(view: View, count: Size, edit rng: Rng) -> List<Deal> {
   claim result.size == count
   claim every imagined in result { fits(imagined, view) }
 
+  // It never reaches a dead end. Its recursion is only as deep as there are unseen cards.
+  claim never panics except ["deep recursion"]
+  claim terminates
+
   unseen = view.unseen()
   var counts = Counts(), deals = List<Deal>()
   for _ in 0..count {
+    invariant are_right(counts, view, unseen)
+
     deals.push(imagine_deal(view, unseen, edit counts, edit rng))
   }
 
@@ -38,30 +46,29 @@ spec fn fits(imagined: Deal, view: View) -> Bool {
 }
 
 fn imagine_deal(view: View, unseen: [Card], edit counts: Counts, edit rng: Rng) -> Deal {
-  proved require every card: Card {
-    unseen.count(other => other == card) + deal.seen_copies(view.board.plays, view.hand, card) == 1
-  }
-
-  proved require unseen.size + view.hand.size + view.board.plays.size == 36
-  claim fits(result, view)
+  proved require are_unseen(unseen, view) and are_right(counts, view, unseen)
+  claim fits(result, view) and are_right(counts, view, unseen)
 
   var hands: Hands = [[], [], [], []], room = room_at_start(view)
   hands[view.seat] = view.hand
+  proof there_is_a_way(view, unseen, room)
+  prove unseen.size <= 27
   for at, card in unseen {
+    invariant are_right(counts, view, unseen) and ways(view, unseen, room) > 0
     invariant hands[view.seat] == view.hand and honors_lacks(view.board.plays, hands)
     invariant every other: Card {
       held_copies(hands, other)
         == view.hand.count(held => held == other) + unseen[..at].count(held => held == other)
     }
 
-    invariant room[0] + room[1] + room[2] + room[3] == unseen.size - at
+    invariant places(room) == unseen.size - at
     invariant every seat: Seat {
       room[seat] >= 0 and hands[seat].size + room[seat] == cards_left(view.board.plays, seat)
     }
 
-    seat = choose_holder(view, unseen[at..], room, edit counts, edit rng)
+    seat = choose_holder(view, unseen, room, edit counts, edit rng)
     hands[seat].push(card)
-    room[seat] -= 1
+    room = after_giving(room, seat)
   }
 
   Deal.of(view.board, hands)
@@ -72,12 +79,12 @@ fn room_at_start(view: View) -> Room {
     result[seat] == if seat == view.seat { 0 } else { cards_left(view.board.plays, seat) }
   }
 
-  claim result[0] + result[1] + result[2] + result[3] == 36 - view.board.plays.size - view.hand.size
+  claim places(result) == 36 - view.board.plays.size - view.hand.size
 
   var room = [hand_size; seat_count]
   for at, play in view.board.plays {
     invariant every seat: Seat { room[seat] == cards_left(view.board.plays[..at], seat) }
-    invariant room[0] + room[1] + room[2] + room[3] == 36 - at
+    invariant places(room) == 36 - at
 
     room[play.seat] -= 1
   }
@@ -90,40 +97,61 @@ fn may_hold(view: View, room: Room, seat: Seat, card: Card) -> Bool {
   seat != view.seat and room[seat] > 0 and not view.board.has_shown_lack(seat, card.suit)
 }
 
-// Chooses a seat for the first of the cards that are left.
-fn choose_holder(view: View, left: [Card], room: Room, edit counts: Counts, edit rng: Rng) -> Seat {
-  require not left.is_empty()
-  claim room[result] > 0
-  claim result != view.seat and not shown_lack(view.board.plays, result, left[0].suit)
+// Chooses a seat for the next card.
+fn choose_holder(
+  view: View,
+  unseen: [Card],
+  room: Room,
+  edit counts: Counts,
+  edit rng: Rng,
+) -> Seat {
+  proved require 0 < places(room) <= unseen.size <= 27 and every space in room { space >= 0 }
+  proved require are_right(counts, view, unseen) and ways(view, unseen, room) > 0
+  claim are_right(counts, view, unseen)
+  claim ways_by(view, unseen, room, result) > 0
+  claim never panics except ["deep recursion"]
 
-  // There's always at least one way, since the real deal fits.
-  var ticket = rng.below(count_ways(view, left, room, edit counts))
+  card = unseen[unseen.size - room.sum()]
+  var ticket = rng.below(count_ways(view, unseen, room, edit counts))
   for seat in 0..seat_count {
-    if not may_hold(view, room, seat, left[0]) { continue }
-    ticket -= count_ways(view, left[1..], after_giving(room, seat), edit counts)
+    invariant are_right(counts, view, unseen)
+    invariant 0 <= ticket < ways(view, unseen, room) - ways_before(view, unseen, room, seat)
+
+    if not may_hold(view, room, seat, card) { continue }
+    ticket -= count_ways(view, unseen, after_giving(room, seat), edit counts)
     if ticket < 0 { return seat }
   }
 
   panic("the ways for each seat should add up to the whole")
 }
 
-// Counts the ways to fill the room with the cards that are left. The room says how many cards that
-// is, so it's enough of a key.
-fn count_ways(view: View, left: [Card], room: Room, edit counts: Counts) -> Int {
-  card = left.first() else return 1
+// Counts the ways to fill the room with the last of the unseen cards. The room says how many cards
+// that is, so it's enough of a key.
+fn count_ways(view: View, unseen: [Card], room: Room, edit counts: Counts) -> Int {
+  proved require places(room) <= unseen.size <= 27 and every space in room { space >= 0 }
+  proved require are_right(counts, view, unseen)
+  claim result == ways(view, unseen, room) and are_right(counts, view, unseen)
+  claim never panics except ["deep recursion"]
+  decreases places(room)
+
+  card = unseen.get(unseen.size - room.sum()) else return 1
   if counts.get(room) is some(known) { return known }
-  var ways = 0
+  var count = 0
   for seat in 0..seat_count {
+    invariant are_right(counts, view, unseen) and count == ways_before(view, unseen, room, seat)
+
     if may_hold(view, room, seat, card) {
-      ways += count_ways(view, left[1..], after_giving(room, seat), edit counts)
+      count += count_ways(view, unseen, after_giving(room, seat), edit counts)
     }
   }
 
-  counts[room] = ways
-  ways
+  counts[room] = count
+  count
 }
 
 fn after_giving(take room: Room, seat: Seat) -> Room {
+  claim result == one_less(old room, seat)
+
   room[seat] -= 1
   room
 }
