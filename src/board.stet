@@ -13,6 +13,17 @@ pub type Board {
   claim @plays.size <= seat_count * hand_size
   claim every at, play in @plays { play.trick == at / seat_count }
 
+  // Each seat has played once in every finished trick, and those just before the turn in the open
+  // one.
+  claim every seat: Seat {
+    @plays.count(play => play.seat == seat)
+      == @plays.size / 4 + Int((@turn + 3 - seat) % 4 < @plays.size % 4)
+  }
+
+  // Each finished trick has gone to one seat.
+  claim @taken[0] + @taken[1] + @taken[2] + @taken[3] == @plays.size / 4
+    and every count in @taken { count >= 0 }
+
   // The swell is the sum of the waves of the cards played so far.
   claim every trick: Trick, seat: Seat { @swell.at(trick, seat) == waves_at(@plays, trick, seat) }
 

@@ -135,6 +135,12 @@ pub type Refusal = not_held | must_follow(Suit)
 
 // Why the holder of this hand can't play the card, or none if they can.
 pub fn refusal(hand: [Card], led: Suit?, card: Card) -> Refusal? {
+  claim (result is none)
+    == (hand.has(card)
+      and (led is none or card.suit == led or every held in hand { held.suit != led }))
+  claim (result is some(:not_held)) == not hand.has(card)
+  claim if result is some(:must_follow(suit)) { suit == led }
+
   if not hand.has(card) { return :not_held }
   suit = try led
   if card.suit != suit and hand.any(held => held.suit == suit) { :must_follow(suit) } else { none }
@@ -146,6 +152,15 @@ pub fn legal_cards(hand: [Card], led: Suit?) -> List<Card> {
 
   following = hand.filter(card => card.suit == led)
   if following.is_empty() { hand } else { following }
+}
+
+// Until the deal is over the seat to play has a card that it may play, and then no card is left.
+pub proof fn is_played_out(dealt: Deal) {
+  claim if dealt.board.is_over() {
+    every hand in dealt.hands { hand.is_empty() }
+  } else {
+    not legal_cards(dealt.hands[dealt.board.turn], dealt.board.suit_led()).is_empty()
+  }
 }
 
 // Plays a card for the seat whose turn it is.

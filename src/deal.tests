@@ -1,4 +1,4 @@
-import ./helpers { card, hand }
+import ./helpers { board_after, card, deal_around, hand }
 
 test "a player who has the suit led must follow it" {
   held = hand("b1 b5 t9")
@@ -29,4 +29,12 @@ test "any legal cards play a deal out, with a card from each seat in each trick"
   expect game.board.taken.sum() == 9
   expect Set.of(game.board.plays.map(play => play.card)) == Set.of(cards.deck())
   for trick in game.board.plays.chunks(4) { expect Set.of(trick.map(play => play.seat)).size == 4 }
+}
+
+test "a card that's refused changes nothing" {
+  var game = deal_around(board_after(3, "b8"), 0, hand("b6 t9 b5 c1 c2 c3 s1 s2 s3"))
+
+  expect game.play(card("t9")) fails :must_follow(:brass)
+  expect game.play(card(each("b8", "b9"))) fails :not_held
+  expect game.board.plays.size == 1 and game.hands[0].size == 9
 }

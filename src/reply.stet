@@ -15,6 +15,11 @@ pub fn read_bid(line: Str) -> Bid {
 pub fn read_card(line: Str, hand: [Card], led: Suit?) -> Card {
   claim if succeeds { refusal(hand, led, result) is none }
 
+  // A card that's named is played just when it may be, and no other is played in its place.
+  claim if Card.parse(line) is some(named) {
+    if refusal(hand, led, named) is none { succeeds and result == named } else { fails }
+  }
+
   if Card.parse(line) is some(card) {
     return match refusal(hand, led, card) {
       none => card
