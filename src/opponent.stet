@@ -20,6 +20,8 @@ pub table Level | samples: Samples {
 const usual_bid: Bid = hand_size / seat_count
 
 pub fn choose_bid(view: View, so_far: [Bid?; seat_count], samples: Samples, edit rng: Rng) -> Bid {
+  claim before imagine_deals(seen, count, _) { identical(seen, view) and count == samples }
+
   deals = imagine_deals(view, samples, edit rng)
   var bids: Bids = [usual_bid; seat_count]
   for seat, bid in so_far { bids[seat] = bid else usual_bid }
@@ -37,6 +39,7 @@ pub fn choose_card(view: View, bids: Bids, samples: Samples, edit rng: Rng) -> C
 
   // An opponent only chooses a card that it holds and may play.
   claim deal.refusal(view.hand, view.board.suit_led(), result) is none
+  claim before imagine_deals(seen, count, _) { identical(seen, view) and count == samples }
 
   legal = legal_cards(view.hand, view.board.suit_led())
   if legal is [only] { return only }

@@ -33,6 +33,14 @@ test "an opponent bids low on light cards and high on heavy ones" {
   expect opening_bid("b7 b8 b9 c8 c9 s8 s9 t8 t9") >= 4
 }
 
+test "an opponent with a whole suit bids every trick if it leads, and none if it doesn't" {
+  (leader, expected) = each((0, 9), (1, 0))
+  dealt = deal_around(board_after(leader, ""), 0, hand("b1 b2 b3 b4 b5 b6 b7 b8 b9"))
+  var rng = random.new(1)
+
+  expect choose_bid(dealt.view(0), [none; 4], 8, edit rng) == expected
+}
+
 test "an opponent scores far more than players who pick cards at random" {
   var totals = [0; 4]
   for seed in 0..40 {
@@ -56,4 +64,74 @@ test "an opponent scores far more than players who pick cards at random" {
   }
 
   expect totals[0] >= 200 and totals[1..].all(total => 2 * total < totals[0])
+}
+
+// Finishes a deal by the rule of thumb, and scores it by README.md.
+fn final_points(take imagined: Deal, bids: Bids) -> List<Int> {
+  for _ in imagined.board.plays.size..36 {
+    imagined.play(rule_of_thumb(imagined, bids[imagined.board.turn]))
+  }
+
+  [0, 1, 2, 3].map(seat => {
+    off = (imagined.board.taken[seat] - bids[seat]).abs()
+    if off == 0 { 5 + 5 * bids[seat] } else { -2 * off }
+  })
+}
+
+type FewSamples = Int where 1 <= it <= 6
+type Played = Int where 0 <= it < 36
+
+test "no other bid would earn an opponent more in the deals that it imagined" (
+  seed: u32,
+  seat: Seat,
+  heard: [Bid?; 4],
+  samples: FewSamples,
+) {
+  view = random_position(seed, 0).view(seat)
+  var rng = random.new(seed), same_rng = random.new(seed), earnings = [0; 10]
+  for imagined in imagine_deals(view, samples, edit same_rng) {
+    var bids: Bids = [heard[0] else 2, heard[1] else 2, heard[2] else 2, heard[3] else 2]
+    for bid in 0..=9 {
+      bids[seat] = bid
+      earnings[bid] += final_points(imagined, bids)[seat]
+    }
+  }
+
+  expect earnings[choose_bid(view, heard, samples, edit rng)] == earnings.max()
+}
+
+test "no other card would put an opponent further ahead in the deals that it imagined" (
+  seed: u32,
+  played: Played,
+  bids: Bids,
+  samples: FewSamples,
+) {
+  real = random_position(seed, played)
+  view = real.view(real.board.turn)
+  var rng = random.new(seed), same_rng = random.new(seed), leads = Map<Card, Int>()
+  for imagined in imagine_deals(view, samples, edit same_rng) {
+    for choice in legal_cards(view.hand, view.board.suit_led()) {
+      var tried = copy imagined
+      tried.play(choice)
+      points = final_points(tried, bids)
+      leads.get_or_insert(choice, 0) += 4 * points[view.seat] - points.sum()
+    }
+  }
+
+  expect leads.get(choose_card(view, bids, samples, edit rng)) == leads.values().max()
+}
+
+fn thumb_after(leader: Seat, played: Str, bid: Bid) -> Card {
+  rule_of_thumb(
+    deal_around(board_after(leader, played), 0, hand("b1 b2 b8 b9 c5 c6 s4 s5 t5")),
+    bid,
+  )
+}
+
+test "the rule of thumb tries for a trick until the bid is made, and then tries to lose" {
+  expect thumb_after(3, "b5", 1) == card("b9")
+  expect thumb_after(3, "b5", 0) == card("b2")
+
+  // The last to play knows that its lightest winner is enough.
+  expect thumb_after(1, "b3 b4 b5", 1) == card("b8")
 }
