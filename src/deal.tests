@@ -38,3 +38,16 @@ test "a card that's refused changes nothing" {
   expect game.play(card(each("b8", "b9"))) fails :not_held
   expect game.board.plays.size == 1 and game.hands[0].size == 9
 }
+
+test "a shuffle gives each card to each seat about equally often" {
+  var rng = random.new(1), times = Map<(Seat, Card), Int>()
+  for _ in 0..2000 {
+    dealt = Deal.shuffled(0, edit rng)
+    for seat in 0..4 {
+      for held in dealt.hands[seat] { times.increment((seat, held)) }
+    }
+  }
+
+  expect times.size == 4 * 36
+  expect times.all((_, count) => 403 <= count <= 597)  // That's five standard deviations.
+}

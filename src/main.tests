@@ -45,6 +45,7 @@ type Referee {
   turn: Int = 0,
   hand: Set<Text> = Set(),  // The player's, which is the only one that the log shows.
   bids_seen: Int = 0,
+  was_briefed: Bool = false,  // The player has been told their choices for this turn.
   waves: List<Wave> = [],
   trick: List<Bell> = [],
   played: Set<Text> = Set(),
@@ -84,9 +85,32 @@ fn Referee.see_chart_row(self, seat: Int, heights: [Int], taken: Int, bid: Int) 
   for later, height in heights { expect height == @swell(seat, later) }
 }
 
+fn Referee.is_legal(self, card: Str) -> Bool {
+  led = @trick.first()?.suit else return @hand.has(card)
+  @hand.has(card) and (card.starts_with(led) or not @hand.any(held => held.starts_with(led)))
+}
+
+// The strongest of the suit led so far, and the earliest of those.
+fn Referee.best(self) -> Bell {
+  @trick.filter(bell => bell.suit == @trick[0].suit).sorted_by(bell => -bell.strength)[0]
+}
+
+fn Referee.strengths(self) -> Text {
+  choices = @hand.keys().filter(card => @is_legal(card)).sorted().map(card => {
+    rank = number(card.last_bytes(1))
+    strength = rank + @swell(0)
+    mark = if not @trick.is_empty() and strength > @best().strength { " (ahead)" } else { "" }
+    "{card[..1].lower_ascii()}{rank}={strength}{mark}"
+  })
+
+  "Strengths: {choices.join(", ")}"
+}
+
 fn Referee.see_card(edit self, seat: Int, suit: Str, rank: Int, strength: Int) {
   expect seat == @turn and @bids_seen == 4
   expect @hand.has("{suit} {rank}") == (seat == 0)
+  expect seat != 0 or @is_legal("{suit} {rank}")
+  @was_briefed = false
   @hand.retain(held => held != "{suit} {rank}")
   expect strength == rank + @swell(seat)
   expect not @played.has("{suit} {rank}") and not @lacks.has((seat, "{suit}"))
@@ -97,10 +121,12 @@ fn Referee.see_card(edit self, seat: Int, suit: Str, rank: Int, strength: Int) {
   @waves.push(Wave { seat: @turn, height: [1, 1, 1, 2, 2, 2, 3, 3, 3][rank - 1], seats_left: 3 })
 }
 
-fn Referee.see_winner(edit self, seat: Int) {
+fn Referee.see_winner(edit self, seat: Int, was_tie: Bool) {
   expect @trick.size == 4
-  following = @trick.filter(bell => bell.suit == @trick[0].suit)
-  expect seat == following.sorted_by(bell => -bell.strength)[0].seat
+  best = @best()
+  expect seat == best.seat
+  expect was_tie
+    == (@trick.count(bell => bell.suit == best.suit and bell.strength == best.strength) > 1)
   @taken[seat] += 1
   @turn = seat
   @trick.clear()
@@ -142,7 +168,19 @@ fn Referee.see_line(edit self, line: Str) {
     }
     ["---", "Trick", count, ..] => { expect number(count) == @taken.sum() + 1 }
     ["Your", "hand:", ..] => @see_hand(cards_listed(words[2..]))
-    ["Your", "card?"] => { expect @turn == 0 }
+    ["The", "swell", "at", ..] => {
+      aim = if @trick.is_empty() { "you lead" } else { "{@best().strength} is to beat" }
+      expect number(words[6].trim_suffix(",")) == @swell(0) and line.ends_with(" {aim}.")
+    }
+    ["Strengths:", ..] => {
+      expect line == @strengths()
+      @was_briefed = true
+    }
+    ["You", "have", "no", suit, ..] => {
+      expect suit == "{@trick[0].suit}," and @hand.all(held => not held.starts_with(@trick[0].suit))
+      @was_briefed = true
+    }
+    ["Your", "card?"] => { expect @turn == 0 and @was_briefed }
     ["You", "don't", "hold", suit, rank] => { expect not @hand.has("{suit} {number(rank)}") }
     [first, ..] if seat_named(first) is some(seat) => @see_seat_line(seat, line)
     else => {}
@@ -156,8 +194,9 @@ fn Referee.see_seat_line(edit self, seat: Int, line: Str) {
     [suit, rank, _, sign, swell, "=", strength, ..] => {
       expect number("{sign}{swell}") == @swell(seat)
       @see_card(seat, suit, number(rank), number(strength))
+      expect line.contains("(off suit)") == (suit != @trick[0].suit)
     }
-    ["take" | "takes", ..] => @see_winner(seat)
+    ["take" | "takes", ..] => @see_winner(seat, line.contains("in a tie"))
     [_, .., taken, "of", bid] => {
       @see_chart_row(seat, words[2..words.size - 3].map(number), number(taken), number(bid))
     }
@@ -332,6 +371,27 @@ test "a bad line or a call for help is answered, and the question is asked again
 
     expect log.contains("{question}Type a number from 0 to 9, or help.\n{question}Bid how many")
     expect log.contains("{question}You bid 3.\n")
+  })
+}
+
+test "a bad card gets a reason, and the question is asked again" with scenarios {
+  question = "Your card?\n"
+  with_game(() => {
+    log = run_command("--seed 3 --level easy", input: "2\nb1\n?\n Brass 9 \n").stdout
+
+    expect log.contains("{question}You don't hold Brass 1.\n{question}Bid how many")
+    expect log.contains("{question}  You     Brass 9 ")
+  })
+}
+
+test "a game without a seed picks one, which it prints above the rules" with scenarios {
+  with_game(() => {
+    logs = [0, 1].map(_ => run_command("--level easy", input: blind_player(2, 4)).stdout)
+    seed = logs[0].lines()[0].trim_prefix("TRICKS ON THE SWELL (seed ").trim_suffix(")")
+
+    expect logs[0].lines()[2].starts_with("Bid how many")
+    expect opening_hands(logs[0]) != opening_hands(logs[1])
+    expect run_command("--level easy --seed {seed}", input: blind_player(2, 4)).stdout == logs[0]
   })
 }
 

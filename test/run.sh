@@ -39,3 +39,9 @@ wait $!
 # A very long line is just another mistake.
 head -c 10000000 /dev/zero | tr '\0' x | "$PROGRAM" > long
 grep -q 'Type a number from 0 to 9' long
+
+# Input that can't be read is reported, with exit code 2.
+code=0
+"$PROGRAM" < . > /dev/null 2> complaint || code=$?
+test "$code" = 2
+grep -q '^swell: .*standard input' complaint
