@@ -86,7 +86,7 @@ pub spec fn seen_copies(plays: [Play], hand: [Card], card: Card) -> Int {
 pub fn Deal.view(self, seat: Seat) -> View {
   claim identical(result.board, @board) and result.seat == seat and result.hand == @hands[seat]
 
-  prove could_be_dealt(@board.plays, @hands)
+  prove could_be_dealt(@board.plays, @hands)  // The real hands are the deal that fits.
   View { board: @board, seat, hand: @hands[seat] }
 }
 
@@ -120,9 +120,6 @@ proof fn makes_up_deck(unseen: [Card], plays: [Play], hand: [Card], deck: [Card]
   claim unseen.size + hand.size + plays.size == deck.size
 
   played = plays.map(play => play.card)
-  prove every card: Card {
-    played.count_of(card) == plays.count(play => play.card == card)
-  }
 
   prove every card: Card {
     (unseen + hand + played).count_of(card) == deck.count_of(card)

@@ -106,6 +106,11 @@ fn Game.take_bids(edit self, dealt: Deal) -> Bids {
 }
 
 fn Game.play_trick(edit self, edit dealt: Deal, bids: Bids) {
+  // This is a step toward play's claim, whose proof is slow without it.
+  claim before opponent.choose_card(view, known, samples, _) {
+    known == bids and samples == samples_for(view.seat, old @level)
+  }
+
   Console.print("\n--- Trick {dealt.board.trick() + 1} of {hand_size} ---")
   print_lines(report.swell_chart(dealt.board, bids))
   Console.print("")

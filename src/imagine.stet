@@ -29,8 +29,6 @@ pub fn imagine_deals(view: View, count: Size, edit rng: Rng) -> List<Deal> {
   unseen = view.unseen()
   var counts = Counts(), deals = List<Deal>()
   for _ in 0..count {
-    invariant are_right(counts, view, unseen)
-
     deals.push(imagine_deal(view, unseen, edit counts, edit rng))
   }
 

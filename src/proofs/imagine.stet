@@ -79,12 +79,8 @@ proof fn a_deal_is_a_way(view: View, unseen: [Card], hands: Hands, room: Room, a
     }
 
     prove every seat: Seat { hands[seat].has(card) == (seat == holder) }
-    prove every seat: Seat {
-      share(unseen[at..], hands[seat]) == share(unseen[at + 1..], hands[seat]) + Int(seat == holder)
-    }
 
     a_deal_is_a_way(view, unseen, hands, one_less(room, holder), at + 1)
-    prove ways_by(view, unseen, room, holder) > 0
   }
 }
 
@@ -93,7 +89,6 @@ proof fn holds_only_unseen(unseen: [Card], hand: [Card]) {
   claim share(unseen, hand) == hand.size
 
   held = unseen.filter(card => hand.has(card))
-  prove every card: Card { held.count_of(card) == hand.count_of(card) }
   permutation_size(held, hand)
 }
 
@@ -128,7 +123,6 @@ proof fn there_is_a_way(view: View, unseen: [Card], room: Room) {
       holds_only_unseen(unseen, hands[seat])
     }
 
-    prove share(unseen, hands[view.seat]) == 0
     a_deal_is_a_way(view, unseen, hands, room, 0)
   }
 }
