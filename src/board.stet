@@ -57,7 +57,15 @@ pub fn Board.open_trick(self) -> [Play] { @plays[@plays.size - @plays.size % sea
 // The last four cards, which are a whole trick when none is open.
 pub fn Board.last_trick(self) -> [Play] { @plays.last_items(seat_count) }
 
-pub fn Board.suit_led(self) -> Suit? { @open_trick().first()?.card.suit }
+pub fn Board.suit_led(self) -> Suit? {
+  claim if @plays.size % 4 == 0 {
+    result is none
+  } else {
+    result == @plays[@plays.size / 4 * 4].card.suit
+  }
+
+  @open_trick().first()?.card.suit
+}
 
 // Whether the seat has answered a lead of this suit with another suit.
 pub fn Board.has_shown_lack(self, seat: Seat, suit: Suit) -> Bool {
