@@ -15,6 +15,7 @@ SPEC.md is a short brief, so these were decided here. README.md gives the rules 
 5. Opponents never see anyone's hand but their own.
 6. No card is lost, or played twice.
 7. An exact bid always scores more than a missed one.
+8. Opponents choose from the real bids made so far, at the level that was asked for.
 
 ## Other rules
 - A rank alone plays a card if just one legal card has that rank, and an empty line plays the only legal card. Case and spaces in a card don't matter, and the rank may come first.

@@ -38,11 +38,22 @@ Proved, for the real deal and for every imagined one:
 - A card's strength is exactly its rank plus the waves that earlier cards sent to its seat.
 - The strongest card of the suit led takes the trick, the earlier one in a tie, and its player leads next.
 - A card is accepted just when the player whose turn it is holds it, and it leads, follows suit or comes from a hand that can't. Opponents only choose such cards.
-- An imagined deal never gives anyone a suit that they've shown they lack. It keeps the real board and the opponent's own hand.
-- Each card is always in exactly one place, in a hand or on the board.
-- A bid earns the points given above, so any exact bid beats any miss.
+- Each card is always in exactly one place, in a hand or on the board, and each hand has the right size. Each player plays once a trick and always has a card that they may play, and each trick goes to one player.
+- A bid earns the points given above, so any exact bid beats any miss. Adding them to the totals is only tested.
+
+Proved about the opponents and hints:
+- An opponent's bid or card is the one that it chose from its own hand, the real board and the real bids made so far, having heard just those before it, counting from the leader. A hint is chosen from your hand in the same way. What a seat is shown is the same whatever the other three hands hold. That their random numbers say nothing about the shuffle rests on the generator, and it's only tested that they have one of their own.
+- Whenever they imagine deals, they imagine as many as `--level` says, or as hard does for a hint. That the levels mean 1, 8 and 200 is only tested.
+- An imagined deal is always found. It never gives anyone a suit that they've shown they lack, and it keeps the real board and the opponent's own hand.
+
+Proved about what you type:
+- A card that you name is accepted just when you may play it, and no line is read as a card that you may not. Recognizing a card's name, and the shortcuts, are only tested.
 
 Only tested:
-- An imagined deal is always found, its hands have the right sizes, and each deal that fits is about equally likely.
-- Opponents time their waves, and beat random play.
-- Reading what you type, the order of bidding, the totals and the printed log. A separate referee in the tests checks whole games against the rules, from the log alone.
+- A shuffle gives each card to each seat about equally often, and each deal that fits is about equally likely to be imagined.
+- Opponents keep the bid or card that did best in their imagined deals, time their waves, and beat random play.
+- The lead moving on each deal, the order in which bids are asked for and shown, the totals and the printed log. A separate referee in the tests checks whole games against the rules, from the log alone.
+- Whole games match a plain version's, move for move, at each level and with hints. That version uses the real opponents, so it checks what they're given and not how they think.
+- Reading a bid, `help`, `quit`, seeds, options and exit codes.
+
+Checked as the game runs: the proofs are about calls that return, and only imagining a deal is proved never to crash, given memory and stack. Elsewhere, an overflow, a bad index or an illegal card in a play-out would stop the game with a message.
