@@ -36,6 +36,15 @@ test "a trick's result says when a tie or the swell decided it" {
     == "Agnes takes the trick. The swell carried Brass 7 past Brass 9!"
 }
 
+test "a winner isn't said to have passed a card that it only tied with" {
+  // Brass 6 and Brass 7 both have a strength of 8.
+  expect result_of("b5 b6 b3 b7") == "Agnes takes the trick, as the first in a tie."
+
+  // Brass 7 and Brass 9 both have a strength of 10, and Brass 8 has 8.
+  expect result_of("b8 b7 t1 b9")
+    == "Agnes takes the trick, as the first in a tie. The swell carried Brass 7 past Brass 8!"
+}
+
 test "the player's choices come with their strengths" {
   expect choices_after(0, "", "t1 b2 c1 c2 c3 s4 s5 s6 s7")[1..] == [
     "The swell at your seat is 0, and you lead.",
