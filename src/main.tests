@@ -37,7 +37,7 @@ fn cards_listed(words: [Str]) -> Set<Text> {
 }
 
 data Wave { seat: Int, height: Int, seats_left: Int }
-data Bell { seat: Int, suit: Text, strength: Int }
+data Bell { seat: Int, suit: Text, rank: Int, strength: Int }
 
 // Follows a log by README.md's rules, and objects to any line that breaks one. It calls none of the
 // program's code.
@@ -115,18 +115,29 @@ fn Referee.see_card(edit self, seat: Int, suit: Str, rank: Int, strength: Int) {
   expect strength == rank + @swell(seat)
   expect not @played.has("{suit} {rank}") and not @lacks.has((seat, "{suit}"))
   @played.add("{suit} {rank}")
-  @trick.push(Bell { seat, suit, strength })
+  @trick.push(Bell { seat, suit, rank, strength })
   if suit != @trick[0].suit { @lacks.add((seat, @trick[0].suit)) }
   @turn = (seat + 1) % 4
   @waves.push(Wave { seat: @turn, height: [1, 1, 1, 2, 2, 2, 3, 3, 3][rank - 1], seats_left: 3 })
 }
 
-fn Referee.see_winner(edit self, seat: Int, was_tie: Bool) {
-  expect @trick.size == 4
+// A trick's line gives a reason just when it's true. The swell carried the winner past a card if
+// that card followed suit with a higher rank, and yet was weaker.
+fn Referee.see_reasons(self, line: Str) {
   best = @best()
-  expect seat == best.seat
-  expect was_tie
-    == (@trick.count(bell => bell.suit == best.suit and bell.strength == best.strength) > 1)
+  following = @trick.filter(bell => bell.suit == best.suit)
+  expect line.contains("in a tie") == (following.count(bell => bell.strength == best.strength) > 1)
+
+  passed = following.filter(bell => bell.rank > best.rank and bell.strength < best.strength)
+  remarks = passed.map(bell => " carried {best.suit} {best.rank} past {bell.suit} {bell.rank}!")
+  expect line.contains("The swell") == not passed.is_empty()
+  expect passed.is_empty() or remarks.any(remark => line.ends_with(remark))
+}
+
+fn Referee.see_winner(edit self, seat: Int, line: Str) {
+  expect @trick.size == 4
+  expect seat == @best().seat
+  @see_reasons(line)
   @taken[seat] += 1
   @turn = seat
   @trick.clear()
@@ -196,7 +207,7 @@ fn Referee.see_seat_line(edit self, seat: Int, line: Str) {
       @see_card(seat, suit, number(rank), number(strength))
       expect line.contains("(off suit)") == (suit != @trick[0].suit)
     }
-    ["take" | "takes", ..] => @see_winner(seat, line.contains("in a tie"))
+    ["take" | "takes", ..] => @see_winner(seat, line)
     [_, .., taken, "of", bid] => {
       @see_chart_row(seat, words[2..words.size - 3].map(number), number(taken), number(bid))
     }
