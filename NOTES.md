@@ -22,6 +22,7 @@ SPEC.md is a short brief, so these were decided here. README.md gives the rules 
 - A line that can't be accepted gets a reason, and the question is asked again.
 - `quit`, `q` or the end of the input leaves the game with exit code 0. A bad option, or input that can't be read, exits with 2. Nothing is saved.
 - Bids are open, and needn't add up to 9.
+- The log says that the swell carried a trick's winner past a card only if that card followed suit with a higher rank and was weaker. It names the highest of those.
 - Players with the same highest total share the win.
 - An opponent bids for its own points, and plays for its lead over the other three in that deal, so it will spoil a rival's bid.
 - A hint is what a hard opponent would do with your view. Asking for one changes nothing else in the game.

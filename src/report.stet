@@ -87,7 +87,8 @@ pub fn trick_result(trick: [Play]) -> Text {
   rivals = trick.filter(play => play.card.suit == best.card.suit and play.seat != best.seat)
   var text = "{does(best.seat, "take")} the trick"
   if rivals.any(play => play.strength == best.strength) { text.add(", as the first in a tie") }
-  if rivals.max_by(play => play.card.rank) is some(rival) and rival.card.rank > best.card.rank {
+  passed = rivals.filter(play => play.card.rank > best.card.rank and play.strength < best.strength)
+  if passed.max_by(play => play.card.rank) is some(rival) {
     return "{text}. The swell carried {best.card} past {rival.card}!"
   }
 
