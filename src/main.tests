@@ -85,6 +85,20 @@ fn Referee.see_chart_row(self, seat: Int, heights: [Int], taken: Int, bid: Int) 
   for later, height in heights { expect height == @swell(seat, later) }
 }
 
+// A gauge has a mark for each height from -6 to 6, with the waterline in the middle.
+fn Referee.see_gauge(self, seat: Int, gauge: Str) {
+  swell = @swell(seat)
+  expect gauge.size == 13
+  for at, mark in gauge.bytes {
+    expect mark == match at - 6 {
+      0 => '|'
+      height if swell <= height < 0 => 'v'
+      height if 0 < height <= swell => '^'
+      else => '~'
+    }
+  }
+}
+
 fn Referee.is_legal(self, card: Str) -> Bool {
   led = @trick.first()?.suit else return @hand.has(card)
   @hand.has(card) and (card.starts_with(led) or not @hand.any(held => held.starts_with(led)))
@@ -119,6 +133,18 @@ fn Referee.see_card(edit self, seat: Int, suit: Str, rank: Int, strength: Int) {
   if suit != @trick[0].suit { @lacks.add((seat, @trick[0].suit)) }
   @turn = (seat + 1) % 4
   @waves.push(Wave { seat: @turn, height: [1, 1, 1, 2, 2, 2, 3, 3, 3][rank - 1], seats_left: 3 })
+}
+
+// The end of a card's line draws its strength, and says where its wave goes.
+fn Referee.see_picture(self, words: [Str]) {
+  (bell, wave) = (@trick[@trick.size - 1], @waves[@waves.size - 1])
+  var picture = ""
+  for at in 1..=max(bell.rank, bell.strength) {
+    picture.add(if at > bell.rank { "+" } else if at > bell.strength { "." } else { "#" })
+  }
+
+  if bell.suit != @trick[0].suit { picture = "(off suit)" }
+  expect words.join(" ") == "{picture} wave +{wave.height} to {names[wave.seat]}"
 }
 
 // A trick's line gives a reason just when it's true. The swell carried the winner past a card if
@@ -202,13 +228,14 @@ fn Referee.see_seat_line(edit self, seat: Int, line: Str) {
   words = line.words().list()
   match words[1..] {
     ["bid" | "bids", bid] => @see_bid(seat, number(bid))
-    [suit, rank, _, sign, swell, "=", strength, ..] => {
-      expect number("{sign}{swell}") == @swell(seat)
+    [suit, rank, summed, sign, swell, "=", strength, ..] => {
+      expect summed == rank and number("{sign}{swell}") == @swell(seat)
       @see_card(seat, suit, number(rank), number(strength))
-      expect line.contains("(off suit)") == (suit != @trick[0].suit)
+      @see_picture(words[8..])
     }
     ["take" | "takes", ..] => @see_winner(seat, line)
-    [_, .., taken, "of", bid] => {
+    [gauge, .., taken, "of", bid] => {
+      @see_gauge(seat, gauge)
       @see_chart_row(seat, words[2..words.size - 3].map(number), number(taken), number(bid))
     }
     [_, _, _, _] if line.starts_with("  ") => @see_score(seat, words[1..].map(number))
