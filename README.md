@@ -47,7 +47,7 @@ Proved about the opponents and hints:
 - An imagined deal is always found. It never gives anyone a suit that they've shown they lack, and it keeps the real board and the opponent's own hand.
 
 Proved about what you type:
-- A card that you name is accepted just when you may play it, and no line is read as a card that you may not. Recognizing a card's name, and the shortcuts, are only tested.
+- A card that you name is accepted just when you may play it from your real hand, and it's the card that goes down. No line is read as a card that you may not play. Reading the line, recognizing a card's name, and the shortcuts are only tested.
 
 Only tested:
 - A shuffle gives each card to each seat about equally often, and each deal that fits is about equally likely to be imagined.

@@ -60,6 +60,10 @@ spec fn is_view_of(view: View, dealt: Deal, seat: Seat) -> Bool {
   view.seat == seat and view.hand == dealt.hands[seat] and identical(view.board, dealt.board)
 }
 
+spec fn may_play(view: View, card: Card) -> Bool {
+  deal.refusal(view.hand, view.board.suit_led(), card) is none
+}
+
 // Bidding starts with the leader and goes around the table.
 spec fn bids_earlier(other: Int, seat: Int, leader: Int) -> Bool {
   (other - leader + 4) % 4 < (seat - leader + 4) % 4
@@ -131,6 +135,13 @@ fn Game.play_turn(edit self, edit dealt: Deal, bids: Bids) {
     last opponent.choose_card returned card and dealt.board.plays.last()?.card == card
   }
 
+  // The player's card is the one that they answered with, when asked about their real hand.
+  claim if succeeds and old dealt.board.turn == player {
+    last Game.ask_card(_, view, _) returned card
+      and is_view_of(view, old dealt, player)
+      and dealt.board.plays.last()?.card == card
+  }
+
   view = dealt.view(dealt.board.turn)
   card = if view.seat == player {
     @ask_card(view, bids)
@@ -159,6 +170,23 @@ fn Game.ask_bid(edit self, view: View, so_far: [Bid?; seat_count]) -> Bid {
 }
 
 fn Game.ask_card(edit self, view: View, bids: Bids) -> Card {
+  // The question is never asked again after a legal card was named.
+  claim before Game.ask(_, _) {
+    every Game.ask(_, _) returned line {
+      if Card.parse(line) is some(named) { not may_play(view, named) }
+    }
+  }
+
+  // Only leaving, or input that can't be read, ends it without a card.
+  claim if fails { Game.ask failed _ }
+
+  // The answer is a legal card, and if the last line named a card, it's that one.
+  claim if succeeds {
+    may_play(view, result)
+      and last Game.ask returned line
+      and (Card.parse(line) is none or Card.parse(line) == result)
+  }
+
   print_lines(report.choices(view))
   loop {
     line = @ask("Your card?")
