@@ -52,8 +52,9 @@ Proved about what you type:
 Only tested:
 - A shuffle gives each card to each seat about equally often, and each deal that fits is about equally likely to be imagined.
 - Opponents keep the bid or card that did best in their imagined deals, time their waves, and beat random play.
-- The lead moving on each deal, the order in which bids are asked for and shown, the totals and the printed log. A separate referee in the tests checks whole games against the rules, from the log alone.
+- The lead moving on each deal, the order in which bids are asked for and shown, that the game takes every turn in the way that's proved above, the totals and the printed log. A separate referee in the tests checks whole games against the rules, from the log alone.
 - Whole games match a plain version's, move for move, at each level and with hints. That version uses the real opponents, so it checks what they're given and not how they think.
-- Reading a bid, `help`, `quit`, seeds, options and exit codes.
+- That your bid is the one that you typed, and that a hint is printed as it was chosen.
+- `help`, `quit`, seeds, options and exit codes.
 
 Checked as the game runs: the proofs are about calls that return, and only imagining a deal is proved never to crash, given memory and stack. Elsewhere, an overflow, a bad index or an illegal card in a play-out would stop the game with a message.
