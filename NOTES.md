@@ -1,12 +1,14 @@
 # Notes
 
 ## Open questions
-SPEC.md is a short brief, so these were decided here. README.md gives the rules that came of them.
-- **How fast does a wave travel?** It reaches the next seat at once, and then moves one seat a trick. A wave that moved a seat with every card would keep pace with the play, and a player couldn't plan for it.
-- **Do waves change a card that's already down?** No. The brief speaks of "later cards", so a card's strength is fixed as it's played.
-- **Should the last card of a trick lift anything at once?** Its first crest reaches the leader, whose card is already down, so it changes no strength, though the log still says "wave +2 to Agnes". Its three later stops count as usual. The crest could instead wait for the leader's next card.
-- **Who wins a tie in strength?** The card that was played first.
-- **Which deck, and what does a prediction score?** The brief gives neither. The deck has 36 cards and no trumps, and only an exact bid earns points.
+None. SPEC.md is a short brief, and the owner has settled what it left open. README.md gives the rules in full.
+- **The deck** has 36 cards and no trumps.
+- **A wave** reaches the next seat at once, and then moves one seat a trick. It never changes a card that's already down.
+- **The last card's first crest** reaches the leader, whose card is down, so it lifts nothing, though the log still says "wave +2 to Agnes". Its three later stops count as usual.
+- **A tie** in strength goes to the card that was played first.
+- **Scoring:** only an exact bid earns points.
+- **A second hint** may differ on a close choice.
+- **Opponents play for the current deal,** and ignore the totals.
 
 ## What must always hold
 1. A card's strength is exactly its printed rank plus the waves at its seat.
@@ -17,6 +19,9 @@ SPEC.md is a short brief, so these were decided here. README.md gives the rules 
 6. No card is lost, or played twice.
 7. An exact bid always scores more than a missed one.
 8. Opponents choose from the real bids made so far, at the level that was asked for.
+9. `try` is never wrong. A sure card takes the trick, one that can't doesn't, and whatever beats a card that may was among its threats.
+10. Neither `look` nor `try` gives away a hidden hand. Its answer is the same however the cards that the player can't see really lie.
+11. Asking `look` or `try` changes nothing else: the same seed and answers give the same hands, bids, plays and hints.
 
 ## Other rules
 - A rank alone plays a card if just one legal card has that rank, and an empty line plays the only legal card. Case and spaces in a card don't matter, and the rank may come first.
@@ -27,4 +32,10 @@ SPEC.md is a short brief, so these were decided here. README.md gives the rules 
 - Players with the same highest total share the win.
 - An opponent bids for its own points, and plays for its lead over the other three in that deal, so it will spoil a rival's bid.
 - A hint is what a hard opponent would do with your view. Asking again imagines new deals, so a close choice may get another answer. Asking changes nothing else in the game.
+- `look` and `try` ignore case and extra spaces, are the same at every level, and answer without a noticeable wait. During the bidding, either gets "Bid first. Then you can look, or try a card.", whatever follows `try`.
+- `look`'s chart has a column for each trick of this deal that a wave so far reaches. With no card left in the other hands, it says "Still out: nothing". Opponents who have failed to follow a suit are listed in seat order.
+- `try` needs a space before its card, which is read, or refused, just as a play would be. `try` alone goes in the order that the hand is shown.
+- `try` is exact, never sampled. It considers every way that the cards still out could lie, given the hands' sizes and the suits shown to be lacking, and every legal way to finish the trick in each. Bids are no evidence.
+- Only a card that may take the trick has threats. They're the ranks of the suit led that each later seat could play with more strength, even if another card would be stronger still. A seat with none is left out.
+- `try`'s last line leaves out a wave's stops after trick 9, and its first stop when the player plays last. With no stop left, it's "Its wave reaches no card."
 - Without `--seed`, the game picks one, and prints it in its first line.
