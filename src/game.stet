@@ -162,6 +162,11 @@ fn Game.ask_bid(edit self, view: View, so_far: [Bid?; seat_count]) -> Bid {
       continue
     }
 
+    if line == "look" {
+      Console.print("Bid first. Then you can look, or try a card.")
+      continue
+    }
+
     return reply.read_bid(line) catch mistake {
       Console.print(mistake.advice)
       continue
@@ -193,6 +198,11 @@ fn Game.ask_card(edit self, view: View, bids: Bids) -> Card {
     if line == "hint" {
       card = opponent.choose_card(view, bids, Level.hard.samples, edit @adviser)
       Console.print("An old hand would play {card}.")
+      continue
+    }
+
+    if line == "look" {
+      print_lines(report.look(view, bids))
       continue
     }
 

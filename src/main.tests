@@ -54,6 +54,8 @@ type Referee {
   taken: [Int; 4] = [0; 4],
   totals: [Int; 4] = [0; 4],
   scores_seen: Int = 0,
+  looks_seen: Int = 0,
+  lines_due: List<Text> = [],  // The rest of an answer, which has to come next.
 }
 
 // The swell at the seat, now or this many tricks later.
@@ -81,7 +83,8 @@ fn Referee.see_bid(edit self, seat: Int, bid: Int) {
 
 fn Referee.see_chart_row(self, seat: Int, heights: [Int], taken: Int, bid: Int) {
   expect taken == @taken[seat] and bid == @bids[seat]
-  expect heights.size == if @played.is_empty() { 1 } else { min(3, 9 - @taken.sum()) }
+  reach = if @played.is_empty() { 1 } else if @trick.is_empty() { 3 } else { 4 }
+  expect heights.size == min(reach, 9 - @taken.sum())
   for later, height in heights { expect height == @swell(seat, later) }
 }
 
@@ -118,6 +121,31 @@ fn Referee.strengths(self) -> Text {
   })
 
   "Strengths: {choices.join(", ")}"
+}
+
+const suits: List<Text> = ["Brass", "Copper", "Silver", "Tin"]
+
+// A look names each card that's neither played nor the player's, and then who lacks what.
+fn Referee.see_look(edit self, line: Str) {
+  groups = suits.filter_map(suit => {
+    ranks = "1 2 3 4 5 6 7 8 9".words()
+      .filter(rank => not @played.has("{suit} {rank}") and not @hand.has("{suit} {rank}"))
+    if ranks.is_empty() { none } else { "{suit} {ranks.join(" ")}" }
+  })
+
+  expect line
+    == if groups.is_empty() { "Still out: nothing" } else { "Still out: {groups.join(" | ")}" }
+  for seat in 1..4 {
+    match suits.filter(suit => @lacks.has((seat, suit))) {
+      [a] => @lines_due.push("{names[seat]} is out of {a}.")
+      [a, b] => @lines_due.push("{names[seat]} is out of {a} and {b}.")
+      [a, b, c] => @lines_due.push("{names[seat]} is out of {a}, {b} and {c}.")
+      else => {}
+    }
+  }
+
+  @lines_due.push("Your card?")
+  @looks_seen += 1
 }
 
 fn Referee.see_card(edit self, seat: Int, suit: Str, rank: Int, strength: Int) {
@@ -197,6 +225,11 @@ fn Referee.last_line(self) -> Text {
 }
 
 fn Referee.see_line(edit self, line: Str) {
+  if not @lines_due.is_empty() {
+    expect line == @lines_due.remove(0)
+    return
+  }
+
   words = line.words().list()
   match words {
     ["===", "Deal", count, "of", _, leader, ..] => {
@@ -217,6 +250,7 @@ fn Referee.see_line(edit self, line: Str) {
       expect suit == "{@trick[0].suit}," and @hand.all(held => not held.starts_with(@trick[0].suit))
       @was_briefed = true
     }
+    ["Still", "out:", ..] => @see_look(line)
     ["Your", "card?"] => { expect @turn == 0 and @was_briefed }
     ["You", "don't", "hold", suit, rank] => { expect not @hand.has("{suit} {number(rank)}") }
     [first, ..] if seat_named(first) is some(seat) => @see_seat_line(seat, line)
@@ -361,6 +395,44 @@ test "opponents are hard unless a level is given" with scenarios {
 
 test "a hint is what a hard opponent would do with the player's view" with scenarios {
   expect_same_moves("--seed 2 --deals 2 --level easy", plain_game(2, 2, 1, asks_hints: true))
+}
+
+// The same answers, with these lines typed before each bid and card.
+fn asking_first(lines: Str, input: Str) -> Text {
+  input.lines().map(line => "{lines}{line}\n").join("")
+}
+
+test "what the player is told on asking is true, in whole games" with scenarios {
+  seed = each(0..10)
+  input = asking_first("look\n", plain_game(seed, 4, 1).input)
+  with_game(() => {
+    var referee = Referee {}
+    for line in run_command("--seed {seed} --level easy", input: input).stdout.lines() {
+      referee.see_line(line)
+    }
+
+    expect referee.scores_seen == 16
+    expect referee.looks_seen == 9  // In the last deal.
+  })
+}
+
+test "asking changes no bid, play or hint" with scenarios {
+  plain = plain_game(4, 2, 8, asks_hints: true)
+  input = asking_first("look\n", plain.input)
+
+  expect_same_moves("--seed 4 --deals 2 --level medium", PlainGame { ..plain, input })
+}
+
+test "the table can't be read until the bids are in" with scenarios {
+  line = each("look", "  LOOK ")
+  question = "How many tricks will you take?\n"
+  with_game(() => {
+    log = run_command("--seed 1 --level easy", input: "{line}\n3\n").stdout
+
+    expect log.contains(
+      "{question}Bid first. Then you can look, or try a card.\n{question}You bid 3."
+    )
+  })
 }
 
 fn opening_hands(log: Str) -> List<Text> {

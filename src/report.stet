@@ -27,14 +27,16 @@ fn column(text: Str) -> Text { text.pad_start(7) }
 
 fn row_title(seat: Seat) -> Text { "  {name(seat).pad_end(6)}" }
 
-pub fn hand(held: [Card]) -> Text {
+pub fn hand(held: [Card]) -> Text { "Your hand: {by_suit(held)}" }
+
+fn by_suit(held: [Card]) -> Text {
   var groups = List<Text>()
   for suit in Suit.all {
     ranks = held.filter(card => card.suit == suit).map(card => "{card.rank}").sorted()
     if not ranks.is_empty() { groups.push("{suit.title} {ranks.join(" ")}") }
   }
 
-  "Your hand: {groups.join(" | ")}"
+  groups.join(" | ")
 }
 
 // The swell at each seat, in this trick and in those that the waves so far will reach.
@@ -112,6 +114,26 @@ pub fn choices(view: View) -> List<Text> {
   })
 
   [hand(view.hand), "{swell}, and {aim}.", "Strengths: {strengths.join(", ")}"]
+}
+
+// The answer to `look`: the swell as it now stands, and all that's known of the other hands.
+pub fn look(view: View, bids: Bids) -> List<Text> {
+  var lines = swell_chart(view.board, bids)
+  unseen = view.unseen()
+  lines.push(if unseen.is_empty() { "Still out: nothing" } else { "Still out: {by_suit(unseen)}" })
+  for seat in 0..seat_count {
+    lacking = Suit.all.filter(suit => view.board.has_shown_lack(seat, suit))
+    if seat == view.seat or lacking.is_empty() { continue }
+    lines.push("{name(seat)} is out of {listed(lacking.map(suit => "{suit.title}"))}.")
+  }
+
+  lines
+}
+
+// "Tin", "Brass and Tin" or "Brass, Copper and Tin".
+fn listed(words: [Text]) -> Text {
+  last = words.size - 1
+  if last == 0 { words[0] } else { "{words[..last].join(", ")} and {words[last]}" }
 }
 
 // The scores after a deal, where `totals` already includes it.

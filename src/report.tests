@@ -56,6 +56,21 @@ test "the player's choices come with their strengths" {
     == ["You have no Brass, so play any card. Only its wave counts."]
 }
 
+test "a look shows this trick's waves, the cards still out and the opponents' lacks" {
+  held = helpers.hand("c2 c3 c4 c5 c6 c7 c8 c9")
+  view = deal_around(board_after(1, "t9 t1 s1 c1 s9 s2 b1"), player, held).view(player)
+
+  expect look(view, [0, 1, 2, 3]) == [
+    "  Swell                    now     #3     #4     #5   tricks",
+    "  You     ~~~~~~|~~~~~~      0     +2     +2      0   0 of 0",
+    "  Agnes   ~~~~~v|~~~~~~     -1      0     -2     -3   1 of 1",
+    "  Bruno   ~~~~~~|^^~~~~     +2     +1      0     -1   0 of 2",
+    "  Coral   ~~~~vv|~~~~~~     -2     -2     -1     -1   0 of 3",
+    "Still out: Brass 2 3 4 5 6 7 8 9 | Silver 3 4 5 6 7 8 | Tin 2 3 4 5 6 7 8",
+    "Coral is out of Silver and Tin.",
+  ]
+}
+
 test "the scores show each bid beside what came of it" {
   expect scores([2, 0, 3, 3], [2, 0, 6, 1], [15, 22, -6, 0]) == [
     "  Scores    bid   took points  total",
