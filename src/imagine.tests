@@ -1,18 +1,6 @@
-import ./helpers { random_position }
+import ./helpers { all_deals, explains_play, random_position }
 
 type Played = Int where 0 <= it <= 36
-
-// Whether the hands could have been held, judged by going back over each trick.
-fn explains_play(position: Board, hands: Hands) -> Bool {
-  for trick in position.plays.chunks(4) {
-    led = trick[0].card.suit
-    for play in trick {
-      if play.card.suit != led and hands[play.seat].any(held => held.suit == led) { return false }
-    }
-  }
-
-  true
-}
 
 test "an imagined deal has hands of the right sizes, and explains the play so far" (
   seed: u32,
@@ -25,29 +13,6 @@ test "an imagined deal has hands of the right sizes, and explains the play so fa
     expect imagined.hands.map(held => held.size) == real.hands.map(held => held.size)
     expect explains_play(real.board, imagined.hands)
   }
-}
-
-// Lists the deals that fit, by trying every seat for every unseen card.
-fn all_deals(real: Deal, seat: Seat) -> List<Hands> {
-  var start: Hands = [[], [], [], []]
-  start[seat] = real.hands[seat]
-  var deals: List<Hands> = [start]
-  for card in cards.deck() {
-    if real.hands[seat].has(card) or real.board.plays.any(play => play.card == card) { continue }
-    var longer = List<Hands>()
-    for hands in deals {
-      for holder in 0..4 {
-        if hands[holder].size == real.hands[holder].size { continue }
-        var next = hands
-        next[holder].push(card)
-        longer.push(next)
-      }
-    }
-
-    deals = longer
-  }
-
-  deals.filter(hands => explains_play(real.board, hands))
 }
 
 test "every deal that fits is imagined about as often as any other" {
