@@ -17,7 +17,7 @@ pub fn forecast(view: View, card: Card) -> Forecast {
   own = view.board.open_trick().size
   var can_win = false, can_lose = false, threats = Set<Threat>()
   for ending in possible_endings(view, led) {
-    trick = finished_trick(view.board, card, ending)
+    trick = finished_trick(copy view.board, card, ending)
     if winner(trick) == own { can_win = true } else { can_lose = true }
     for play in trick[own + 1..] {
       if play.card.suit == led and play.strength > trick[own].strength {

@@ -4,7 +4,7 @@ import random { Rng }
 import ./cards { Card, Seat, hand_size, seat_after, seat_count }
 import ./deal { Deal, View }
 import ./opponent { Level }
-import ./reply { Mistake }
+import ./reply { Mistake, Query }
 import ./report { does, player }
 import ./score { Bid, Bids }
 
@@ -162,7 +162,7 @@ fn Game.ask_bid(edit self, view: View, so_far: [Bid?; seat_count]) -> Bid {
       continue
     }
 
-    if line == "look" {
+    if reply.read_query(line) is not none {
       Console.print("Bid first. Then you can look, or try a card.")
       continue
     }
@@ -201,14 +201,28 @@ fn Game.ask_card(edit self, view: View, bids: Bids) -> Card {
       continue
     }
 
-    if line == "look" {
-      print_lines(report.look(view, bids))
+    if reply.read_query(line) is some(query) {
+      print_lines(answer(query, view, bids))
       continue
     }
 
     return reply.read_card(line, view.hand, view.board.suit_led()) catch mistake {
       Console.print(mistake.advice)
       continue
+    }
+  }
+}
+
+fn answer(query: Query, view: View, bids: Bids) -> List<Text> {
+  match query {
+    :look => report.look(view, bids)
+    :try_all => report.try_all(view)
+    :try_card(named) => {
+      card = reply.read_card(named, view.hand, view.board.suit_led()) catch mistake {
+        return [mistake.advice]
+      }
+
+      report.try_card(view, card)
     }
   }
 }

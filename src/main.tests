@@ -418,13 +418,13 @@ test "what the player is told on asking is true, in whole games" with scenarios 
 
 test "asking changes no bid, play or hint" with scenarios {
   plain = plain_game(4, 2, 8, asks_hints: true)
-  input = asking_first("look\n", plain.input)
+  input = asking_first("look\ntry\ntry b5\ntry 9\n", plain.input)
 
   expect_same_moves("--seed 4 --deals 2 --level medium", PlainGame { ..plain, input })
 }
 
 test "the table can't be read until the bids are in" with scenarios {
-  line = each("look", "  LOOK ")
+  line = each("look", "  LOOK ", "try", "try b7", " Try  x ")
   question = "How many tricks will you take?\n"
   with_game(() => {
     log = run_command("--seed 1 --level easy", input: "{line}\n3\n").stdout

@@ -6,6 +6,17 @@ import ./score { Bid }
 // A line that can't be accepted, with what to tell the player.
 pub data Mistake { advice: Text }
 
+// A request to read the table, which plays nothing.
+pub type Query = look | try_all | try_card(Text)
+
+// The line has been trimmed, and is in lower case.
+pub fn read_query(line: Str) -> Query? {
+  if line == "look" { return :look }
+  if line == "try" { return :try_all }
+  named = try line.strip_prefix("try ")
+  :try_card(named.trim())
+}
+
 pub fn read_bid(line: Str) -> Bid {
   if line.to_int() is some(number) and Bid.of(number) is some(bid) { return bid }
   fail Mistake { advice: "Type a number from 0 to 9, or help." }

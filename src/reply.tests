@@ -5,6 +5,12 @@ test "a bid is a number from 0 to 9" {
   expect read_bid(each("", "10", "-1", "two", "2 3", "99999999999999999999")) fails Mistake { .. }
 }
 
+test "try takes a card after a space, and look takes nothing" {
+  expect read_query("look") == :look and read_query("try") == :try_all
+  expect read_query(each("try tin 8", "try   tin 8", "try \ttin 8")) == :try_card("tin 8")
+  expect read_query(each("", "t8", "tryt8", "trying", "look t8", "looks")) is none
+}
+
 test "a card is refused with the reason" {
   held = hand("b2 t9")
 

@@ -2,8 +2,9 @@
 import ./board { Board, Play, winner }
 import ./cards { Card, Seat, Suit, hand_size, seat_after, seat_count }
 import ./deal { View, legal_cards }
+import ./forecast { Threat, forecast }
 import ./score { Bid, Bids }
-import ./waves { wave_life, wave_size }
+import ./waves { wave_life, wave_size, wave_stop }
 
 pub const player: Seat = 0
 
@@ -97,11 +98,16 @@ pub fn trick_result(trick: [Play]) -> Text {
   "{text}."
 }
 
+// The cards that may be played, in the order that a hand is shown.
+fn legal_in_order(view: View) -> List<Card> {
+  legal_cards(view.hand, view.board.suit_led()).sorted_by(card => card.code())
+}
+
 // What the player needs to know to choose a card.
 pub fn choices(view: View) -> List<Text> {
   position = view.board
   trick = position.open_trick()
-  legal = legal_cards(view.hand, position.suit_led()).sorted_by(card => card.code())
+  legal = legal_in_order(view)
   if position.suit_led() is some(led) and not legal.any(card => card.suit == led) {
     return [hand(view.hand), "You have no {led.title}, so play any card. Only its wave counts."]
   }
@@ -134,6 +140,50 @@ pub fn look(view: View, bids: Bids) -> List<Text> {
 fn listed(words: [Text]) -> Text {
   last = words.size - 1
   if last == 0 { words[0] } else { "{words[..last].join(", ")} and {words[last]}" }
+}
+
+pub fn try_all(view: View) -> List<Text> {
+  legal_in_order(view).flat_map(card => try_card(view, card))
+}
+
+// What the card would do, if it were played now.
+pub fn try_card(view: View, card: Card) -> List<Text> {
+  start = "{card} has strength {view.board.strength(card)}, and"
+  wave = swell_after(view.board, card)
+  match forecast(view, card) {
+    :sure_to_take => ["{start} is sure to take the trick.", wave]
+    :may_take(threats) => ["{start} may take the trick.", threat_line(threats), wave]
+    :cannot_take => ["{start} can't take the trick.", wave]
+  }
+}
+
+fn threat_line(threats: Set<Threat>) -> Text {
+  var groups = List<Text>()
+  for seat in 0..seat_count {
+    ranks = threats.filter(threat => threat.seat == seat).map(threat => "{threat.rank}").sorted()
+    if not ranks.is_empty() { groups.push("{name(seat)} {ranks.join(" ")}") }
+  }
+
+  "  Threats: {groups.join(", ")}."
+}
+
+// The whole swell at each stop of the card's wave where a card has yet to be played.
+fn swell_after(take position: Board, card: Card) -> Text {
+  (now, from) = (position.trick(), position.turn)
+  position.put(card)
+  first = if position.open_trick().is_empty() { now + 1 } else { now }
+  var stops = List<Text>()
+  for trick in first..min(now + wave_life, hand_size) {
+    seat = wave_stop(from, card.rank, trick - now).seat
+    time = if trick == now { "now" } else { "in #{trick + 1}" }
+    stops.push("{name(seat)} {signed(position.swell.at(trick, seat))} {time}")
+  }
+
+  if stops.is_empty() {
+    "  Its wave reaches no card."
+  } else {
+    "  Swell after it: {stops.join(", ")}."
+  }
 }
 
 // The scores after a deal, where `totals` already includes it.

@@ -71,6 +71,27 @@ test "a look shows this trick's waves, the cards still out and the opponents' la
   ]
 }
 
+fn tried_after(leader: Seat, played: Str, codes: Str) -> List<Text> {
+  try_all(deal_around(board_after(leader, played), player, helpers.hand(codes)).view(player))
+}
+
+test "each card that may be played is tried, in the hand's order" {
+  expect tried_after(2, "b7 b1", "b9 t9 b5 c1 c2 c3 s1 s2 s3") == [
+    "Brass 5 has strength 6, and can't take the trick.",
+    "  Swell after it: Agnes +2 now, Bruno -2 in #2, Coral +2 in #3, You -2 in #4.",
+    "Brass 9 has strength 10, and may take the trick.",
+    "  Threats: Agnes 8.",
+    "  Swell after it: Agnes +3 now, Bruno -3 in #2, Coral +3 in #3, You -3 in #4.",
+  ]
+}
+
+test "the last card's first crest is left out" {
+  expect tried_after(1, "b1 b2 b3", "b9 t9 t5 c1 c2 c3 s1 s2 s3") == [
+    "Brass 9 has strength 10, and is sure to take the trick.",
+    "  Swell after it: Bruno -3 in #2, Coral +3 in #3, You -3 in #4.",
+  ]
+}
+
 test "the scores show each bid beside what came of it" {
   expect scores([2, 0, 3, 3], [2, 0, 6, 1], [15, 22, -6, 0]) == [
     "  Scores    bid   took points  total",
