@@ -39,6 +39,9 @@ fn cards_listed(words: [Str]) -> Set<Text> {
 data Wave { seat: Int, height: Int, seats_left: Int }
 data Bell { seat: Int, suit: Text, rank: Int, strength: Int }
 
+// What try said of a card. A threat is written as "Agnes 7".
+data Trial { card: Text, verdict: Text, threats: Set<Text> = Set() }
+
 // Follows a log by README.md's rules, and objects to any line that breaks one. It calls none of the
 // program's code.
 type Referee {
@@ -55,6 +58,8 @@ type Referee {
   totals: [Int; 4] = [0; 4],
   scores_seen: Int = 0,
   looks_seen: Int = 0,
+  trials: List<Trial> = [],  // Those in this trick.
+  trials_judged: Int = 0,
   lines_due: List<Text> = [],  // The rest of an answer, which has to come next.
 }
 
@@ -148,6 +153,55 @@ fn Referee.see_look(edit self, line: Str) {
   @looks_seen += 1
 }
 
+fn Referee.see_trial(edit self, card: Str, strength: Int, verdict: Str) {
+  expect @is_legal(card) and strength == number(card.last_bytes(1)) + @swell(0)
+  @trials.push(Trial { card, verdict })
+}
+
+fn Referee.see_threats(edit self, line: Str) {
+  edit trial = @trials[@trials.size - 1]
+  for group in line.trim_prefix("  Threats: ").trim_suffix(".").split(',') {
+    trial.threats.add_all(cards_listed(group.words().list()))
+  }
+}
+
+fn Referee.see_swell_after(self, line: Str) {
+  rank = number(@trials[@trials.size - 1].card.last_bytes(1))
+  size = [1, 1, 1, 2, 2, 2, 3, 3, 3][rank - 1]
+  var stops = List<Text>()
+  for later, (seat, height) in [(1, size), (2, -size), (3, size), (0, -size)] {
+    trick = @taken.sum() + 1 + later
+    if trick > 9 or (later == 0 and @trick.size == 3) { continue }
+    swell = @swell(seat, later) + height
+    time = if later == 0 { "now" } else { "in #{trick}" }
+    stops.push("{names[seat]} {if swell > 0 { "+" } else { "" }}{swell} {time}")
+  }
+
+  if stops.is_empty() {
+    expect line == "  Its wave reaches no card."
+  } else {
+    expect line == "  Swell after it: {stops.join(", ")}."
+  }
+}
+
+// Holds what try said of the card that was played to how the trick ended.
+fn Referee.judge_trial(edit self) {
+  own = @trick.filter(bell => bell.seat == 0)[0]
+  trial = @trials.first_where(tried => tried.card == "{own.suit} {own.rank}") else return
+  beaters = @trick.filter(bell => bell.suit == own.suit and bell.strength > own.strength)
+  match trial.verdict {
+    "is sure to take the trick." => { expect @best().seat == 0 and trial.threats.is_empty() }
+    "can't take the trick." => { expect @best().seat != 0 and trial.threats.is_empty() }
+    else => {
+      expect trial.verdict == "may take the trick." and not trial.threats.is_empty()
+      expect (@best().seat == 0) == beaters.is_empty()
+      expect beaters.all(bell => trial.threats.has("{names[bell.seat]} {bell.rank}"))
+    }
+  }
+
+  @trials_judged += 1
+}
+
 fn Referee.see_card(edit self, seat: Int, suit: Str, rank: Int, strength: Int) {
   expect seat == @turn and @bids_seen == 4
   expect @hand.has("{suit} {rank}") == (seat == 0)
@@ -192,6 +246,8 @@ fn Referee.see_winner(edit self, seat: Int, line: Str) {
   expect @trick.size == 4
   expect seat == @best().seat
   @see_reasons(line)
+  @judge_trial()
+  @trials.clear()
   @taken[seat] += 1
   @turn = seat
   @trick.clear()
@@ -251,6 +307,11 @@ fn Referee.see_line(edit self, line: Str) {
       @was_briefed = true
     }
     ["Still", "out:", ..] => @see_look(line)
+    [suit, rank, "has", "strength", strength, "and", ..] => {
+      @see_trial("{suit} {rank}", number(strength.trim_suffix(",")), words[6..].join(" "))
+    }
+    ["Threats:", ..] => @see_threats(line)
+    ["Swell", "after", ..] | ["Its", "wave", ..] => @see_swell_after(line)
     ["Your", "card?"] => { expect @turn == 0 and @was_briefed }
     ["You", "don't", "hold", suit, rank] => { expect not @hand.has("{suit} {number(rank)}") }
     [first, ..] if seat_named(first) is some(seat) => @see_seat_line(seat, line)
@@ -404,7 +465,7 @@ fn asking_first(lines: Str, input: Str) -> Text {
 
 test "what the player is told on asking is true, in whole games" with scenarios {
   seed = each(0..10)
-  input = asking_first("look\n", plain_game(seed, 4, 1).input)
+  input = asking_first("look\ntry\n", plain_game(seed, 4, 1).input)
   with_game(() => {
     var referee = Referee {}
     for line in run_command("--seed {seed} --level easy", input: input).stdout.lines() {
@@ -412,7 +473,7 @@ test "what the player is told on asking is true, in whole games" with scenarios 
     }
 
     expect referee.scores_seen == 16
-    expect referee.looks_seen == 9  // In the last deal.
+    expect referee.looks_seen == 9 and referee.trials_judged == 9  // In the last deal.
   })
 }
 

@@ -36,6 +36,10 @@ echo quit >&3
 read_until 'You leave the table, and the bells fall quiet.'
 wait $!
 
+# The first lead has the most endings to try. A hundred answers take about two seconds.
+{ echo 2; yes try | head -n 100; } | timeout 30 "$PROGRAM" --seed 54 --level easy > tried
+test "$(grep -c ' has strength ' tried)" = 900
+
 # A very long line is just another mistake.
 head -c 10000000 /dev/zero | tr '\0' x | "$PROGRAM" > long
 grep -q 'Type a number from 0 to 9' long
