@@ -11,6 +11,9 @@ pub type Query = look | try_all | try_card(Text)
 
 // The line has been trimmed, and is in lower case.
 pub fn read_query(line: Str) -> Query? {
+  // A card's name is never taken for a query.
+  claim result is none or Card.parse(line) is none
+
   if line == "look" { return :look }
   if line == "try" { return :try_all }
   named = try line.strip_prefix("try ")
