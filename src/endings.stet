@@ -2,32 +2,82 @@
 //
 // There can be billions of ways for the unseen cards to lie, so this doesn't list them. It lists
 // the cards that could be played, and asks whether the rest could still be shared out.
+part proofs/endings
+
+import ./board { shown_lack }
 import ./cards { Card, Suit, hand_size, seat_after, seat_count }
-import ./deal { View }
+import ./deal { Hands, View, cards_left, could_be_dealt }
+import ./imagine
 
 // A card for each seat that has yet to play, in the order of play.
 pub type Ending = List<Card>
 
 // Returns each ending that's legal, after a lead of this suit, in some deal that fits the view.
 pub fn possible_endings(view: View, led: Suit) -> List<Ending> {
-  require view.seat == view.board.turn
+  require view.seat == view.board.turn and not view.board.is_over()
+  claim every ending: Ending { result.has(ending) == is_possible(view, led, ending) }
 
   unseen = view.unseen()
   hidden = Hidden.of(view, unseen)
   later_seats = seat_count - 1 - view.board.open_trick().size
-  sequences(unseen, later_seats).filter(ending => hidden.allows(ending, led))
+  candidates = sequences(unseen, later_seats)
+  prove every ending: Ending { candidates.has(ending) == is_candidate(view, unseen, ending) }
+  prove every ending: Ending {
+    if is_possible(view, led, ending) { is_candidate(view, unseen, ending) }
+  } by {
+    possible_is_candidate(view, unseen, led, ending)
+  }
+
+  candidates.filter(ending => hidden.allows(ending, led))
+}
+
+pub spec fn is_possible(view: View, led: Suit, ending: [Card]) -> Bool {
+  any hands: Hands {
+    could_lie(view, hands) and is_legal(view, hands, led, ending)
+  }
+}
+
+// The cards could lie this way, for all that the seat has seen.
+pub spec fn could_lie(view: View, hands: Hands) -> Bool {
+  could_be_dealt(view.board.plays, hands) and hands[view.seat] == view.hand
+}
+
+// The ending finishes the trick, and each later seat may play its card from these hands.
+pub spec fn is_legal(view: View, hands: Hands, led: Suit, ending: [Card]) -> Bool {
+  ending.size == 3 - view.board.plays.size % 4
+    and every at, card in ending { may_play(hands[(view.seat + 1 + at) % 4], led, card) }
+}
+
+pub spec fn may_play(hand: [Card], led: Suit, card: Card) -> Bool {
+  hand.has(card) and (card.suit == led or every held in hand { held.suit != led })
 }
 
 // Every list of this size that can be made from the choices, with repeats.
 fn sequences(choices: [Card], size: Size) -> List<Ending> {
+  claim every list: Ending {
+    result.has(list) == (list.size == size and every card in list { choices.has(card) })
+  }
+
   if size == 0 { return [[]] }
-  sequences(choices, size - 1).flat_map(start => choices.map(card => start + [card]))
+  starts = sequences(choices, size - 1)
+  lists = starts.flat_map(start => choices.map(card => start + [card]))
+  prove every list: Ending {
+    if list.size == size and every card in list { choices.has(card) } { lists.has(list) }
+  } by {
+    prove list == list[..size - 1] + [list[size - 1]]
+    prove starts.has(list[..size - 1]) and choices.has(list[size - 1])
+    prove choices.map(card => list[..size - 1] + [card]).has(list)
+  }
+
+  lists
 }
 
 // What's known of a hand that can't be seen, or of several together. Suits are indexed in order.
 data Outline { size: Int, may_hold: [Bool; 4] }
 
 fn Outline.of(view: View, steps: Size) -> Outline {
+  claim is_outline_of(result, view, (view.seat + steps) % 4)
+
   seat = seat_after(view.seat, steps)
   var may_hold = [true; 4]
   for suit in Suit.all {
@@ -47,26 +97,69 @@ fn Outline.joined(self, other: Outline) -> Outline {
 data Hidden { hands: [Outline; 3], stock: [Int; 4] }
 
 fn Hidden.of(view: View, unseen: [Card]) -> Hidden {
+  claim describes(result, view, unseen)
+
   var stock = [0; 4]
-  for card in unseen { stock[Int(card.suit)] += 1 }
+  for suit in Suit.all { stock[Int(suit)] = unseen.count(card => card.suit == suit) }
   Hidden { hands: [Outline.of(view, 1), Outline.of(view, 2), Outline.of(view, 3)], stock }
 }
 
 // Whether these unseen cards could be played in turn.
 fn Hidden.allows(self, ending: Ending, led: Suit) -> Bool {
-  var rest = self
+  claim every view: View, unseen: List<Card> {
+    if describes(self, view, unseen) and is_candidate(view, unseen, ending) {
+      result == is_possible(view, led, ending)
+    }
+  }
+
+  rest = @after(ending, led)
+  allowed = @may_hold(ending) and rest.can_be_shared()
+  prove every view: View, unseen: List<Card> {
+    if describes(self, view, unseen) and is_candidate(view, unseen, ending) {
+      allowed == is_possible(view, led, ending)
+    }
+  } by {
+    if allowed {
+      allowed_is_possible(view, unseen, self, led, ending, rest)
+    } else {
+      possible_is_allowed(view, unseen, self, led, ending, rest)
+    }
+  }
+
+  allowed
+}
+
+// Whether the cards all differ, and nobody has shown that they lack the suit of theirs.
+fn Hidden.may_hold(self, ending: Ending) -> Bool {
+  claim result == are_holdable(self, ending)
+
   for at, card in ending {
     if ending[..at].has(card) or not @hands[at].may_hold[Int(card.suit)] { return false }
+  }
+
+  true
+}
+
+// What would be known of the hands once these cards were down.
+fn Hidden.after(self, ending: Ending, led: Suit) -> Hidden {
+  claim is_rest(result, self, led, ending)
+
+  var rest = self
+  for at, card in ending {
+    invariant is_rest(rest, self, led, ending[..at])
+
     rest.stock[Int(card.suit)] -= 1
     rest.hands[at].size -= 1
     if card.suit != led { rest.hands[at].may_hold[Int(led)] = false }
   }
 
-  rest.can_be_shared()
+  rest
 }
 
 // By Hall's theorem, the stock can be shared out just if each group of hands has enough to fill it.
 fn Hidden.can_be_shared(self) -> Bool {
+  claim result == is_enough(self)
+
   [a, b, c] = @hands
   groups = [a, b, c, a.joined(b), a.joined(c), b.joined(c), a.joined(b).joined(c)]
   groups.all(group => @can_fill(group))

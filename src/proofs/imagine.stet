@@ -2,7 +2,7 @@
 // count of ways starts above 0, and each card goes to a seat that leaves it above 0.
 part of imagine
 
-spec fn are_unseen(unseen: [Card], view: View) -> Bool {
+pub spec fn are_unseen(unseen: [Card], view: View) -> Bool {
   unseen.size + view.hand.size + view.board.plays.size == 36 and every card: Card {
     unseen.count(other => other == card) + deal.seen_copies(view.board.plays, view.hand, card) == 1
   }
