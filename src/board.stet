@@ -32,7 +32,7 @@ pub type Board {
     play.strength == play.card.rank + waves_at(@plays[..at], play.trick, play.seat)
   }
 
-spec fn waves_at(plays: [Play], trick: Int, seat: Int) -> Int {
+pub spec fn waves_at(plays: [Play], trick: Int, seat: Int) -> Int {
   plays.sum(play => waves.wave_height(play.seat, play.card.rank, trick - play.trick, seat))
 }
 
