@@ -42,7 +42,13 @@ pub fn play(seed: Int, deal_count: DealCount, level: Level) {
     Console.print("\n=== Deal {index + 1} of {deal_count}. {does(leader, "lead")}. ===")
     var dealt = Deal.shuffled(leader, edit game.shuffler)
     bids = game.take_bids(dealt)
-    while not dealt.board.is_over() { game.play_trick(edit dealt, bids) }
+    while not dealt.board.is_over() {
+      // The second claim's proof is unsteady without this.
+      invariant game.level == level and last Game.take_bids returned made and bids == made
+
+      game.play_trick(edit dealt, bids)
+    }
+
     for seat, bid in bids { totals[seat] += score.points(bid, dealt.board.taken[seat]) }
     Console.print("")
     print_lines(report.scores(bids, dealt.board.taken, totals))
@@ -154,6 +160,11 @@ fn Game.play_turn(edit self, edit dealt: Deal, bids: Bids) {
 }
 
 fn Game.ask_bid(edit self, view: View, so_far: [Bid?; seat_count]) -> Bid {
+  // Only a hint draws random numbers, and only from its own generator.
+  claim before opponent.choose_bid(_, _, _, _) { last Game.ask returned "hint" }
+  claim identical(@shuffler, old @shuffler) and identical(@thinker, old @thinker)
+  claim if opponent.choose_bid never called { identical(@adviser, old @adviser) }
+
   loop {
     line = @ask("How many tricks will you take?")
     if line == "hint" {
@@ -192,10 +203,19 @@ fn Game.ask_card(edit self, view: View, bids: Bids) -> Card {
       and (Card.parse(line) is none or Card.parse(line) == result)
   }
 
+  // A look or a try is answered from the player's view.
+  claim before answer(_, seen, known) { identical(seen, view) and known == bids }
+
+  // Only a hint draws random numbers, and only from its own generator.
+  claim before opponent.choose_card(_, _, _, _) { last Game.ask returned "hint" }
+  claim identical(@shuffler, old @shuffler) and identical(@thinker, old @thinker)
+  claim if opponent.choose_card never called { identical(@adviser, old @adviser) }
+
   print_lines(report.choices(view))
   loop {
     line = @ask("Your card?")
     if line == "hint" {
+      prove Card.parse(line) is none  // The first claim's proof is slow without this.
       card = opponent.choose_card(view, bids, Level.hard.samples, edit @adviser)
       Console.print("An old hand would play {card}.")
       continue
@@ -225,6 +245,12 @@ fn answer(query: Query, view: View, bids: Bids) -> List<Text> {
       report.try_card(view, card)
     }
   }
+}
+
+// An answer is the same however the cards that the player can't see really lie.
+pub proof fn answer_hides_other_hands(query: Query, one: Deal, other: Deal, bids: Bids) {
+  require identical(one.board, other.board) and one.hands[player] == other.hands[player]
+  claim answer(query, one.view(player), bids) == answer(query, other.view(player), bids)
 }
 
 // Returns the player's answer, after dealing with the commands that work at any question.
