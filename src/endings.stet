@@ -21,7 +21,6 @@ pub fn possible_endings(view: View, led: Suit) -> List<Ending> {
   hidden = Hidden.of(view, unseen)
   later_seats = seat_count - 1 - view.board.open_trick().size
   candidates = sequences(unseen, later_seats)
-  prove every ending: Ending { candidates.has(ending) == is_candidate(view, unseen, ending) }
   prove every ending: Ending {
     if is_possible(view, led, ending) { is_candidate(view, unseen, ending) }
   } by {
@@ -146,8 +145,6 @@ fn Hidden.after(self, ending: Ending, led: Suit) -> Hidden {
 
   var rest = self
   for at, card in ending {
-    invariant is_rest(rest, self, led, ending[..at])
-
     rest.stock[Int(card.suit)] -= 1
     rest.hands[at].size -= 1
     if card.suit != led { rest.hands[at].may_hold[Int(led)] = false }

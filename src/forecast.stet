@@ -40,8 +40,6 @@ pub fn forecast(view: View, card: Card) -> Forecast {
   }
 
   prove led == suit_to_follow(view.board, card)
-  prove can_win == could_win(view, card)
-  prove can_lose == could_lose(view, card)
   if not can_win { :cannot_take } else if can_lose { :may_take(threats) } else { :sure_to_take }
 }
 
@@ -75,10 +73,6 @@ fn add_threats(edit threats: Set<Threat>, trick: [Play], own: Size) {
   }
 
   for at in own + 1..trick.size {
-    invariant every threat: Threat {
-      threats.has(threat) == ((old threats).has(threat) or shows_threat(trick[..at], own, threat))
-    }
-
     play = trick[at]
     if play.card.suit == trick[0].card.suit and play.strength > trick[own].strength {
       threats.add(Threat { seat: play.seat, rank: play.card.rank })

@@ -93,14 +93,6 @@ spec fn has_room_for(hidden: Hidden, cards: [Card]) -> Bool {
     and hidden.hands[0].size + hidden.hands[1].size + hidden.hands[2].size == cards.size
 }
 
-proof fn suits_add_up(cards: [Card]) {
-  claim cards.size
-    == in_suit(cards, :brass)
-      + in_suit(cards, :copper)
-      + in_suit(cards, :silver)
-      + in_suit(cards, :tin)
-}
-
 proof fn holds_just_its_suits(hand: [Card], outline: Outline) {
   require fills(hand, outline)
   claim outline.size
@@ -109,8 +101,6 @@ proof fn holds_just_its_suits(hand: [Card], outline: Outline) {
   claim outline.may_hold[1] or in_suit(hand, :copper) == 0
   claim outline.may_hold[2] or in_suit(hand, :silver) == 0
   claim outline.may_hold[3] or in_suit(hand, :tin) == 0
-
-  suits_add_up(hand)
 }
 
 // Hall's theorem, one way: if the cards are shared out, each group of hands had enough.
@@ -118,7 +108,6 @@ proof fn shared_is_enough(hidden: Hidden, cards: [Card], a: [Card], b: [Card], c
   require is_stock_of(hidden.stock, cards) and is_sharing(hidden, cards, a, b, c)
   claim is_enough(hidden)
 
-  prove is_permutation(a + b + c, cards)
   prove every suit: Suit {
     in_suit(cards, suit) == in_suit(a, suit) + in_suit(b, suit) + in_suit(c, suit)
   } by {
@@ -128,10 +117,6 @@ proof fn shared_is_enough(hidden: Hidden, cards: [Card], a: [Card], b: [Card], c
   holds_just_its_suits(a, hidden.hands[0])
   holds_just_its_suits(b, hidden.hands[1])
   holds_just_its_suits(c, hidden.hands[2])
-  prove hidden.stock[0] == in_suit(cards, :brass)
-    and hidden.stock[1] == in_suit(cards, :copper)
-    and hidden.stock[2] == in_suit(cards, :silver)
-    and hidden.stock[3] == in_suit(cards, :tin)
 }
 
 spec fn after_giving(hidden: Hidden, at: Int, suit: Suit) -> Hidden {
@@ -164,14 +149,12 @@ proof fn someone_can_take(hidden: Hidden, suit: Suit) {
 
   (a, b, c) = (hidden.hands[0], hidden.hands[1], hidden.hands[2])
   prove can_spare(hidden.stock, a, b, c, suit)
-      or can_spare(hidden.stock, b, a, c, suit)
-      or can_spare(hidden.stock, c, a, b, suit) by {
-    cases suit
-  }
+    or can_spare(hidden.stock, b, a, c, suit)
+    or can_spare(hidden.stock, c, a, b, suit)
 
-  prove if can_spare(hidden.stock, a, b, c, suit) { can_give(hidden, 0, suit) } by { cases suit }
-  prove if can_spare(hidden.stock, b, a, c, suit) { can_give(hidden, 1, suit) } by { cases suit }
-  prove if can_spare(hidden.stock, c, a, b, suit) { can_give(hidden, 2, suit) } by { cases suit }
+  prove if can_spare(hidden.stock, a, b, c, suit) { can_give(hidden, 0, suit) }
+  prove if can_spare(hidden.stock, b, a, c, suit) { can_give(hidden, 1, suit) }
+  prove if can_spare(hidden.stock, c, a, b, suit) { can_give(hidden, 2, suit) }
 }
 
 // The first hand has room for a card of the suit, and the other two can do without it.
@@ -191,10 +174,9 @@ proof fn enough_is_shared(hidden: Hidden, cards: [Card]) {
   decreases cards.size
 
   if cards.size == 0 {
-    prove is_sharing(hidden, cards, [], [], [])
+    prove is_sharing(hidden, cards, [], [], [])  // With no cards, every hand is empty.
   } else {
     (others, last) = (cards[..cards.size - 1], cards[cards.size - 1])
-    suits_add_up(cards)
     someone_can_take(hidden, last.suit)
     at = if can_give(hidden, 0, last.suit) {
       0
@@ -241,30 +223,18 @@ proof fn taken_out(cards: [Card], taken: [Card]) {
   }
 
   left = without(cards, taken)
-  prove every card: Card {
-    left.count_of(card) + taken.count_of(card) == cards.count_of(card)
-  }
 
   prove is_permutation(left + taken, cards)
-  permutation_size(left + taken, cards)
-  prove every suit: Suit { in_suit(left + taken, suit) == in_suit(cards, suit) } by {
-    same_suits(left + taken, cards, suit)
-  }
 }
 
 proof fn same_suits(one: [Card], other: [Card], suit: Suit) {
   require is_permutation(one, other)
   claim in_suit(one, suit) == in_suit(other, suit)
-
-  permutation_filter(one, other, card => card.suit == suit)
-  permutation_size(one.filter(card => card.suit == suit), other.filter(card => card.suit == suit))
 }
 
 proof fn is_played_by_three(ending: [Card]) {
   require ending.size <= 3
-  claim ending == played_by(ending, 0) + played_by(ending, 1) + played_by(ending, 2) by {
-    cases ending.size
-  }
+  claim ending == played_by(ending, 0) + played_by(ending, 1) + played_by(ending, 2)
 }
 
 spec fn comes_from(hand: [Card], led: Suit, ending: [Card], at: Int) -> Bool {
@@ -292,21 +262,6 @@ proof fn fills_without(
   taken_out(hand, played_by(ending, at))
 }
 
-// And a hand that fits the rest may play its card once it's given back.
-proof fn fills_with(
-  hidden: Hidden,
-  rest: Hidden,
-  led: Suit,
-  ending: [Card],
-  at: Int,
-  hand: [Card],
-) {
-  require 0 <= at < 3 and is_rest(rest, hidden, led, ending) and are_holdable(hidden, ending)
-  require fills(hand, rest.hands[at])
-  claim fills(hand + played_by(ending, at), hidden.hands[at])
-  claim comes_from(hand + played_by(ending, at), led, ending, at)
-}
-
 proof fn is_rest_of(hidden: Hidden, rest: Hidden, led: Suit, ending: [Card], unseen: [Card]) {
   require is_stock_of(hidden.stock, unseen)
     and is_rest(rest, hidden, led, ending)
@@ -323,7 +278,6 @@ proof fn is_rest_of(hidden: Hidden, rest: Hidden, led: Suit, ending: [Card], uns
   }
 
   is_played_by_three(ending)
-  prove every card in ending { ending.count_of(card) == 1 } by { cases ending.size }
   taken_out(unseen, ending)
 }
 
@@ -357,8 +311,6 @@ proof fn played_is_allowed(
   prove if ending.size > 2 {
     c.count_of(ending[2]) == 1 and unseen.count_of(ending[2]) == 1
   }
-
-  prove are_holdable(hidden, ending)
 
   is_rest_of(hidden, rest, led, ending, unseen)
   fills_without(hidden, rest, led, ending, 0, a)
@@ -399,6 +351,7 @@ proof fn lies_are_sharings(view: View, unseen: [Card], hidden: Hidden, hands: Ha
   }
 }
 
+// If some deal allows the ending, its hands less those cards are a way to share out the rest.
 proof fn possible_is_allowed(
   view: View,
   unseen: [Card],
@@ -448,8 +401,6 @@ proof fn sharing_is_possible(
     and comes_from(c, led, ending, 2)
   claim is_possible(view, led, ending)
 
-  prove a.size <= 9 and b.size <= 9 and c.size <= 9
-
   hands: Hands = match view.seat {
     0 => [view.hand, a, b, c]
     1 => [c, view.hand, a, b]
@@ -457,12 +408,7 @@ proof fn sharing_is_possible(
     else => [a, b, c, view.hand]
   }
 
-  prove hands[view.seat] == view.hand
-    and hands[(view.seat + 1) % 4] == a
-    and hands[(view.seat + 2) % 4] == b
-    and hands[(view.seat + 3) % 4] == c
   lies_are_sharings(view, unseen, hidden, hands)
-  prove could_lie(view, hands) and is_legal(view, hands, led, ending)
 }
 
 proof fn has_room(view: View, unseen: [Card], hidden: Hidden) {
@@ -470,12 +416,12 @@ proof fn has_room(view: View, unseen: [Card], hidden: Hidden) {
     and imagine.are_unseen(unseen, view)
     and view.seat == view.board.turn
     and view.board.plays.size < 36
-  claim has_room_for(hidden, unseen) by { cases view.seat }
-  claim every at in 0..3 - view.board.plays.size % 4 { hidden.hands[at].size > 0 } by {
-    cases view.seat
-  }
+  claim has_room_for(hidden, unseen)
+  claim every at in 0..3 - view.board.plays.size % 4 { hidden.hands[at].size > 0 }
 }
 
+// If the rest can be shared out, giving each hand its card back makes a deal that allows the
+// ending.
 proof fn allowed_is_possible(
   view: View,
   unseen: [Card],
@@ -497,9 +443,6 @@ proof fn allowed_is_possible(
   prove every a: List<Card>, b: List<Card>, c: List<Card> {
     if is_sharing(rest, left, a, b, c) { is_possible(view, led, ending) }
   } by {
-    fills_with(hidden, rest, led, ending, 0, a)
-    fills_with(hidden, rest, led, ending, 1, b)
-    fills_with(hidden, rest, led, ending, 2, c)
     sharing_is_possible(
       view,
       unseen,

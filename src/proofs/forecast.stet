@@ -76,27 +76,19 @@ proof fn one_more_wave(plays: [Play], at: Int, trick: Int, seat: Int) {
 proof fn has_later_strength(start: Board, card: Card, ending: [Card], end: Board, at: Int) {
   require continues(end.plays, start, card, ending) and ending.size == 3 - start.plays.size % 4
   require 0 <= at < ending.size
-  claim end.plays[start.plays.size + 1 + at].strength
-      == later_strength(start, card, ending, at) by {
-    cases at
-  }
+  claim end.plays[start.plays.size + 1 + at].strength == later_strength(start, card, ending, at)
 
+  // Add the waves of the cards that came before it, one by one.
   (own, trick, seat) = (start.plays.size, start.plays.size / 4, (start.turn + 1 + at) % 4)
-  prove end.plays[own].trick == trick and end.plays[own + 1 + at].trick == trick
-  one_more_wave(end.plays, own, trick, seat)
+  one_more_wave(end.plays, own, trick, seat)  // The card that's tried.
   if at >= 1 {
     prove end.plays[own + 1].trick == trick
       and end.plays[own + 1].card == ending[0]
       and end.plays[own + 1].seat == (start.turn + 1) % 4
-    one_more_wave(end.plays, own + 1, trick, seat)
+    one_more_wave(end.plays, own + 1, trick, seat)  // The ending's first.
   }
 
-  if at >= 2 {
-    prove end.plays[own + 2].trick == trick
-      and end.plays[own + 2].card == ending[1]
-      and end.plays[own + 2].seat == (start.turn + 2) % 4
-    one_more_wave(end.plays, own + 2, trick, seat)
-  }
+  if at >= 2 { one_more_wave(end.plays, own + 2, trick, seat) }  // And its second.
 }
 
 proof fn ends_as_foreseen(start: Board, card: Card, ending: [Card], end: Board) {
@@ -108,22 +100,12 @@ proof fn ends_as_foreseen(start: Board, card: Card, ending: [Card], end: Board) 
   }
 
   (trick, own) = (end.last_trick(), start.plays.size % 4)
-  prove trick.size == 4 and trick[0].card.suit == suit_to_follow(start, card)
-  prove trick[own].card == card and trick[own].strength == own_strength(start, card)
-  prove every at in 0..own { trick[at] == start.plays[start.plays.size / 4 * 4 + at] }
   prove every at in 0..ending.size {
     trick[own + 1 + at].card == ending[at]
       and trick[own + 1 + at].seat == (start.turn + 1 + at) % 4
       and trick[own + 1 + at].strength == later_strength(start, card, ending, at)
   } by {
     has_later_strength(start, card, ending, end, at)
-  }
-
-  prove every at in own + 1..4 {
-    beats(start, card, ending, at - own - 1)
-        == (trick[at].card.suit == trick[0].card.suit and trick[at].strength > trick[own].strength)
-      and trick[at].card == ending[at - own - 1]
-      and trick[at].seat == (start.turn + at - own) % 4
   }
 }
 
@@ -150,7 +132,7 @@ pub proof fn is_never_wrong(real: Deal, card: Card, ending: Ending, end: Board) 
   }
 
   view = real.view(real.board.turn)
-  prove endings.could_lie(view, real.hands)
+  prove endings.could_lie(view, real.hands)  // The real hands are one way for the cards to lie.
   prove is_possible(view, suit_to_follow(real.board, card), ending)
   ends_as_foreseen(real.board, card, ending, end)
 }
