@@ -6,7 +6,7 @@ A trick-taking game among bell buoys, for the terminal. Every card sends a wave 
     tmp/main                                   # four deals, against hard opponents
     tmp/main --deals 1 --level easy --seed 12  # a seed gives the same hands again
 
-Answer each question with a line: a bid such as `2`, or a card such as `b7` or `brass 7`. You can also type `hint`, `help` or `quit`.
+Answer each question with a line: a bid such as `2`, or a card such as `b7` or `brass 7`. You can also type `hint`, `help` or `quit`, and before you play a card, `look` or `try`.
 
 ## The rules
 - There are four suits, Brass, Copper, Silver and Tin, with ranks 1 to 9 and no trumps. Each player gets nine cards. Play goes from you to Agnes, Bruno and Coral, and the first bid and lead move on one seat each deal.
@@ -30,6 +30,23 @@ Each trick starts with the swell at each seat, now and in the next tricks, from 
       Coral   Brass 9   9 - 1 = 8   ########.       wave +3 to You
       You     Brass 5   5 + 1 = 6   #####+          wave +2 to Agnes
 
+## Reading the table
+At "Your card?", two commands answer, play nothing, and ask again.
+
+`look` prints the swell chart as it now stands, with this trick's waves in it, then the cards that the other three hold between them, and who has failed to follow which suits.
+
+    Still out: Brass 2 4 5 6 7 8 9 | Copper 2 6 | Silver 2 5 6 7 8 9 | Tin 2 3 4
+    Agnes is out of Copper.
+    Bruno is out of Copper and Tin.
+
+`try c8` says what that card would do, and `try` alone covers each card that you may play.
+
+    Copper 8 has strength 8, and may take the trick.
+      Threats: Agnes 7 9, Bruno 7 9, Coral 7 9.
+      Swell after it: Agnes +3 now, Bruno -3 in #2, Coral +3 in #3, You -3 in #4.
+
+It considers every way that the cards still out could lie, and every legal way to finish the trick, wise or not. The card `is sure to take` the trick if it wins in all of them, `can't take` it if it wins in none, and otherwise `may take` it. Threats are the ranks of the suit led that each later seat could play with more strength. The last line is the whole swell at each stop of the card's wave where a card has yet to be played.
+
 ## The opponents
 For each choice, an opponent imagines deals that fit what it has seen: 1 on easy, 8 on medium and 200 on hard. It tries each bid or card in all of them, plays them out with their waves, and keeps the one that ends best. Its code is given only the board, the bids and its own hand.
 
@@ -49,11 +66,17 @@ Proved about the opponents and hints:
 Proved about what you type:
 - A card that you name is accepted just when you may play it from your real hand, and it's the card that goes down. No line is read as a card that you may not play. Reading the line, recognizing a card's name, and the shortcuts are only tested.
 
+Proved about `look` and `try`:
+- The verdict on a card, and its threats, are exactly those that come of every way that the unseen cards could lie and every legal way to finish the trick. So however the real hands finish it, a sure card takes the trick, one that can't doesn't, and whatever beats a card that may was among its threats. Choosing the card that you asked about, and putting the verdict and threats into words, are only tested.
+- Either is answered from your own view, and the answer is the same however the cards that you can't see really lie.
+- Asking draws no random numbers, which only a hint does while you're being asked.
+
 Only tested:
 - A shuffle gives each card to each seat about equally often, and each deal that fits is about equally likely to be imagined.
 - Opponents keep the bid or card that did best in their imagined deals, time their waves, and beat random play.
 - The lead moving on each deal, the order in which bids are asked for and shown, that the game takes every turn in the way that's proved above, the totals and the printed log. A separate referee in the tests checks whole games against the rules, from the log alone.
 - Whole games match a plain version's, move for move, at each level and with hints. That version uses the real opponents, so it checks what they're given and not how they think.
+- What `look` prints, the strength and the swell that `try` prints, recognizing the two commands, and that whole games have the same bids, plays and hints with them as without.
 - That your bid is the one that you typed, and that a hint is printed as it was chosen.
 - `help`, `quit`, seeds, options and exit codes.
 
