@@ -21,7 +21,9 @@ None. SPEC.md is a short brief, and the owner has settled what it left open. REA
 8. Opponents choose from the real bids made so far, at the level that was asked for.
 9. `try` is never wrong. A sure card takes the trick, one that can't doesn't, and whatever beats a card that may was among its threats.
 10. Neither `look` nor `try` gives away a hidden hand. Its answer is the same however the cards that the player can't see really lie.
-11. Asking `look` or `try` changes nothing else: the same seed and answers give the same hands, bids, plays and hints.
+11. Asking `look` or `try`, even `try hint`, changes nothing else: the same seed and answers give the same hands, bids, plays and hints.
+12. `try hint` always tells of a card that the player may play, in just the lines that `try` with that card's name gives.
+13. After a hint in the same turn, `try hint` tells of the card that the latest hint named.
 
 ## Other rules
 - A rank alone plays a card if just one legal card has that rank, and an empty line plays the only legal card. Case and spaces in a card don't matter, and the rank may come first.
@@ -35,7 +37,9 @@ None. SPEC.md is a short brief, and the owner has settled what it left open. REA
 - `look` and `try` ignore case and extra spaces, are the same at every level, and answer without a noticeable wait. During the bidding, either gets "Bid first. Then you can look, or try a card.", whatever follows `try`.
 - `look`'s chart has a column for each trick of this deal that a wave so far reaches. With no card left in the other hands, it says "Still out: nothing". Opponents who have failed to follow a suit are listed in seat order.
 - `try` needs a space before its card, which is read, or refused, just as a play would be. `try` alone goes in the order that the hand is shown.
-- `try` is exact, never sampled. It considers every way that the cards still out could lie, given the hands' sizes and the suits shown to be lacking, and every legal way to finish the trick in each. Bids are no evidence.
+- `try hint` prints a hint's line, and then what `try` says of that card. With no `hint` yet in this turn, the card is the one that `hint` would name at that moment. A hint from an earlier turn, or about the bid, doesn't count. `tryhint` and `try hints` get the usual advice.
+- `try hint` doesn't use up a hint (rule 11). So asking it again names the same card, and so does the turn's first `hint`, if that comes after it.
+- What `try` says of a card is exact, never sampled. It considers every way that the cards still out could lie, given the hands' sizes and the suits shown to be lacking, and every legal way to finish the trick in each. Bids are no evidence.
 - Only a card that may take the trick has threats. They're the ranks of the suit led that each later seat could play with more strength, even if another card would be stronger still. A seat with none is left out.
 - `try`'s last line leaves out a wave's stops after trick 9, and its first stop when the player plays last. With no stop left, it's "Its wave reaches no card."
 - Without `--seed`, the game picks one, and prints it in its first line.
