@@ -204,25 +204,27 @@ fn Game.ask_card(edit self, view: View, bids: Bids) -> Card {
   }
 
   // A look or a try is answered from the player's view.
-  claim before answer(_, seen, known) { identical(seen, view) and known == bids }
+  claim before answer(_, seen, known, _, _) { identical(seen, view) and known == bids }
 
-  // Only a hint draws random numbers, and only from its own generator.
-  claim before opponent.choose_card(_, _, _, _) { last Game.ask returned "hint" }
+  // Only a hint uses up random numbers, and only from its own generator.
+  claim before draw_hint(_, _, _) { last Game.ask returned "hint" }
   claim identical(@shuffler, old @shuffler) and identical(@thinker, old @thinker)
-  claim if opponent.choose_card never called { identical(@adviser, old @adviser) }
+  claim if draw_hint never called { identical(@adviser, old @adviser) }
 
   print_lines(report.choices(view))
+  var hinted: Card? = none  // The card that this turn's latest hint named.
   loop {
     line = @ask("Your card?")
     if line == "hint" {
       prove Card.parse(line) is none  // The first claim's proof is slow without this.
-      card = opponent.choose_card(view, bids, Level.hard.samples, edit @adviser)
-      Console.print("An old hand would play {card}.")
+      card = draw_hint(view, bids, edit @adviser)
+      hinted = card
+      Console.print(report.hint(card))
       continue
     }
 
     if reply.read_query(line) is some(query) {
-      print_lines(answer(query, view, bids))
+      print_lines(answer(query, view, bids, hinted, @adviser))
       continue
     }
 
@@ -233,10 +235,21 @@ fn Game.ask_card(edit self, view: View, bids: Bids) -> Card {
   }
 }
 
-fn answer(query: Query, view: View, bids: Bids) -> List<Text> {
+fn draw_hint(view: View, bids: Bids, edit adviser: Rng) -> Card {
+  opponent.choose_card(view, bids, Level.hard.samples, edit adviser)
+}
+
+// The card that a hint would name now. It draws from a copy, so that later hints stay as they were.
+fn next_hint(view: View, bids: Bids, adviser: Rng) -> Card {
+  var spare = adviser
+  opponent.choose_card(view, bids, Level.hard.samples, edit spare)
+}
+
+fn answer(query: Query, view: View, bids: Bids, hinted: Card?, adviser: Rng) -> List<Text> {
   match query {
     :look => report.look(view, bids)
     :try_all => report.try_all(view)
+    :try_hint => report.try_hint(view, hinted else next_hint(view, bids, adviser))
     :try_card(named) => {
       card = reply.read_card(named, view.hand, view.board.suit_led()) catch mistake {
         return [mistake.advice]
@@ -248,9 +261,17 @@ fn answer(query: Query, view: View, bids: Bids) -> List<Text> {
 }
 
 // An answer is the same however the cards that the player can't see really lie.
-pub proof fn answer_hides_other_hands(query: Query, one: Deal, other: Deal, bids: Bids) {
+pub proof fn answer_hides_other_hands(
+  query: Query,
+  one: Deal,
+  other: Deal,
+  bids: Bids,
+  hinted: Card?,
+  adviser: Rng,
+) {
   require identical(one.board, other.board) and one.hands[player] == other.hands[player]
-  claim answer(query, one.view(player), bids) == answer(query, other.view(player), bids)
+  claim answer(query, one.view(player), bids, hinted, adviser)
+    == answer(query, other.view(player), bids, hinted, adviser)
 }
 
 // Returns the player's answer, after dealing with the commands that work at any question.

@@ -11,7 +11,7 @@ fn expect_answers(arguments: Str, input: Str, expected: Str) {
     printed = log.split_text("Your card?\n").list()
     var answers = ""
     for at, line in input.lines() {
-      if line.lower_ascii().words().first() is some("look" | "try" | "hint") {
+      if line.lower_ascii().words().first() is some("look" | "try" | "hint" | "tryhint") {
         answers.add("> {line.trim()}\n{printed[at + 1]}")
       }
     }
@@ -261,11 +261,137 @@ test "a card that's ahead can't take the trick if it's bound to be beaten" with 
   )
 }
 
-test "the help ends with both commands, at the start and on request" with scenarios {
+test "try hint tells of the card that a hint would name" with scenarios {
+  expect_answers(
+    "--seed 12 --deals 1 --level hard",
+    "2\ntry hint\ntin 6\nquit\n",
+    """
+      > try hint
+      An old hand would play Tin 6.
+      Tin 6 has strength 6, and may take the trick.
+        Threats: Agnes 5 7, Bruno 4 5 7, Coral 4 5 7.
+        Swell after it: Agnes +2 now, Bruno -2 in #2, Coral +2 in #3, You -2 in #4.
+      """,
+  )
+}
+
+test "try hint repeats the card of a hint in the same turn" with scenarios {
+  expect_answers(
+    "--seed 14 --deals 1 --level easy",
+    "2\nhint\ntry hint\ntry hint\nquit\n",
+    """
+      > hint
+      An old hand would play Brass 1.
+      > try hint
+      An old hand would play Brass 1.
+      Brass 1 has strength 1, and can't take the trick.
+        Swell after it: Agnes +1 now, Bruno -1 in #2, Coral +1 in #3, You -1 in #4.
+      > try hint
+      An old hand would play Brass 1.
+      Brass 1 has strength 1, and can't take the trick.
+        Swell after it: Agnes +1 now, Bruno -1 in #2, Coral +1 in #3, You -1 in #4.
+      """,
+  )
+}
+
+test "try hint follows the latest hint, whatever was typed since" with scenarios {
+  expect_answers(
+    "--seed 20 --deals 1 --level medium",
+    "2\nhint\nhint\nlook\ntry b5\nx\nhelp\n TRY   Hint \nquit\n",
+    """
+      > hint
+      An old hand would play Brass 5.
+      > hint
+      An old hand would play Tin 4.
+      > look
+        Swell                    now   tricks
+        You     ~~~~~~|~~~~~~      0   0 of 2
+        Agnes   ~~~~~~|~~~~~~      0   0 of 1
+        Bruno   ~~~~~~|~~~~~~      0   0 of 4
+        Coral   ~~~~~~|~~~~~~      0   0 of 3
+      Still out: Brass 1 2 3 7 8 9 | Copper 1 2 3 4 5 6 7 8 9 | Silver 1 3 5 6 8 9 | Tin 2 3 5 6 7 8
+      > try b5
+      Brass 5 has strength 5, and may take the trick.
+        Threats: Agnes 7 8 9, Bruno 3 7 8 9, Coral 3 7 8 9.
+        Swell after it: Agnes +2 now, Bruno -2 in #2, Coral +2 in #3, You -2 in #4.
+      > TRY   Hint
+      An old hand would play Tin 4.
+      Tin 4 has strength 4, and may take the trick.
+        Threats: Agnes 3 5 6 7 8, Bruno 2 3 5 6 7 8, Coral 2 3 5 6 7 8.
+        Swell after it: Agnes +2 now, Bruno -2 in #2, Coral +2 in #3, You -2 in #4.
+      """,
+  )
+}
+
+test "try hint waits for the bids, and ignores a hint about one" with scenarios {
+  expect_answers(
+    "--seed 13 --deals 1 --level easy",
+    "try hint\nhint\n2\ntryhint\ntry hints\ntry hint\nquit\n",
+    """
+      > try hint
+      Bid first. Then you can look, or try a card.
+      > hint
+      An old hand would bid 2.
+      > tryhint
+      Type one of b1 b2 b6 b8 c9 s1 s9 t5 t8, or help.
+      > try hints
+      Type one of b1 b2 b6 b8 c9 s1 s9 t5 t8, or help.
+      > try hint
+      An old hand would play Silver 9.
+      Silver 9 has strength 9, and may take the trick.
+        Threats: Agnes 7 8, Bruno 7 8, Coral 7 8.
+        Swell after it: Agnes +3 now, Bruno -3 in #2, Coral +3 in #3, You -3 in #4.
+      """,
+  )
+}
+
+test "try hint forgets a hint from an earlier turn" with scenarios {
+  expect_answers(
+    "--seed 22 --deals 1 --level easy",
+    "2\nhint\nc4\ntry hint\ntin 8\nquit\n",
+    """
+      > hint
+      An old hand would play Silver 3.
+      > try hint
+      An old hand would play Tin 8.
+      Tin 8 has strength 8, and is sure to take the trick.
+        Swell after it: Bruno 0 in #3, Coral 0 in #4, You -3 in #5.
+      """,
+  )
+}
+
+test "try hint tells of a card thrown off suit" with scenarios {
+  expect_answers(
+    "--seed 4 --deals 1 --level easy",
+    "2\nc5\nb6\nt7\ntry hint\nquit\n",
+    """
+      > try hint
+      An old hand would play Copper 4.
+      Copper 4 has strength 4, and can't take the trick.
+        Swell after it: Agnes +1 now, Bruno -2 in #5, Coral 0 in #6, You -2 in #7.
+      """,
+  )
+}
+
+test "try hint tells of the last card" with scenarios {
+  expect_answers(
+    "--seed 2 --deals 1 --level easy",
+    "2\nb5\ns1\nc1\nc4\nt9\nc7\nc3\nc2\ntry hint\n\n",
+    """
+      > try hint
+      An old hand would play Silver 6.
+      Silver 6 has strength 7, and can't take the trick.
+        Its wave reaches no card.
+      """,
+  )
+}
+
+test "the help ends with look and try, at the start and on request" with scenarios {
   ending = """
     You can also type hint, help or quit.
     Before you play a card, look shows the swell, the cards still out and who lacks
     a suit. try b7 shows what that card would do, and try alone covers every card.
+    try hint shows what an old hand's card would do.
     """
 
   scenarios.run(main.main, autostart: false, () => {

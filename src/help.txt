@@ -16,3 +16,4 @@ Type a card as b7 or brass 7, or just press Enter if you have no choice.
 You can also type hint, help or quit.
 Before you play a card, look shows the swell, the cards still out and who lacks
 a suit. try b7 shows what that card would do, and try alone covers every card.
+try hint shows what an old hand's card would do.

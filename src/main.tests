@@ -485,7 +485,7 @@ test "asking changes no bid, play or hint" with scenarios {
 }
 
 test "the table can't be read until the bids are in" with scenarios {
-  line = each("look", "  LOOK ", "try", "try b7", " Try  x ")
+  line = each("look", "  LOOK ", "try", "try b7", " Try  x ", "try hint")
   question = "How many tricks will you take?\n"
   with_game(() => {
     log = run_command("--seed 1 --level easy", input: "{line}\n3\n").stdout

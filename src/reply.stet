@@ -7,7 +7,7 @@ import ./score { Bid }
 pub data Mistake { advice: Text }
 
 // A request to read the table, which plays nothing.
-pub type Query = look | try_all | try_card(Text)
+pub type Query = look | try_all | try_hint | try_card(Text)
 
 // The line has been trimmed, and is in lower case.
 pub fn read_query(line: Str) -> Query? {
@@ -16,8 +16,8 @@ pub fn read_query(line: Str) -> Query? {
 
   if line == "look" { return :look }
   if line == "try" { return :try_all }
-  named = try line.strip_prefix("try ")
-  :try_card(named.trim())
+  named = (try line.strip_prefix("try ")).trim()
+  if named == "hint" { :try_hint } else { :try_card(named) }
 }
 
 pub fn read_bid(line: Str) -> Bid {

@@ -11,6 +11,12 @@ test "try takes a card after a space, and look takes nothing" {
   expect read_query(each("", "t8", "tryt8", "trying", "look t8", "looks")) is none
 }
 
+test "try hint takes just that word" {
+  expect read_query(each("try hint", "try   hint", "try \thint")) == :try_hint
+  expect read_query("try hints") == :try_card("hints")
+  expect read_query(each("hint", "tryhint")) is none
+}
+
 test "a card is refused with the reason" {
   held = hand("b2 t9")
 

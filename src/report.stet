@@ -142,6 +142,10 @@ fn listed(words: [Text]) -> Text {
   if last == 0 { words[0] } else { "{words[..last].join(", ")} and {words[last]}" }
 }
 
+pub fn hint(card: Card) -> Text { "An old hand would play {card}." }
+
+pub fn try_hint(view: View, card: Card) -> List<Text> { [hint(card)] + try_card(view, card) }
+
 pub fn try_all(view: View) -> List<Text> {
   legal_in_order(view).flat_map(card => try_card(view, card))
 }
