@@ -294,6 +294,37 @@ test "try hint repeats the card of a hint in the same turn" with scenarios {
   )
 }
 
+// These are the first test's three hints, of which the last differs.
+test "try hint doesn't use up a hint" with scenarios {
+  expect_answers(
+    "--seed 12 --deals 1 --level hard",
+    "2\ntry hint\ntry hint\nhint\nhint\ntry hint\nhint\nquit\n",
+    """
+      > try hint
+      An old hand would play Tin 6.
+      Tin 6 has strength 6, and may take the trick.
+        Threats: Agnes 5 7, Bruno 4 5 7, Coral 4 5 7.
+        Swell after it: Agnes +2 now, Bruno -2 in #2, Coral +2 in #3, You -2 in #4.
+      > try hint
+      An old hand would play Tin 6.
+      Tin 6 has strength 6, and may take the trick.
+        Threats: Agnes 5 7, Bruno 4 5 7, Coral 4 5 7.
+        Swell after it: Agnes +2 now, Bruno -2 in #2, Coral +2 in #3, You -2 in #4.
+      > hint
+      An old hand would play Tin 6.
+      > hint
+      An old hand would play Tin 6.
+      > try hint
+      An old hand would play Tin 6.
+      Tin 6 has strength 6, and may take the trick.
+        Threats: Agnes 5 7, Bruno 4 5 7, Coral 4 5 7.
+        Swell after it: Agnes +2 now, Bruno -2 in #2, Coral +2 in #3, You -2 in #4.
+      > hint
+      An old hand would play Tin 8.
+      """,
+  )
+}
+
 test "try hint follows the latest hint, whatever was typed since" with scenarios {
   expect_answers(
     "--seed 20 --deals 1 --level medium",

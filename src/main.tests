@@ -2,7 +2,7 @@
 import random { Rng }
 import server/scenarios { CommandResult, run_command }
 import ./cards { Seat }
-import ./deal { Deal, legal_cards }
+import ./deal { Deal, View, legal_cards }
 import ./opponent { Samples, choose_bid, choose_card }
 import ./score { Bid, Bids }
 
@@ -358,6 +358,7 @@ test "whole games keep to the rules" with scenarios {
 type PlainGame {
   samples: Samples,
   asks_hints: Bool,
+  tries_hints: Bool,
   thinker: Rng,
   adviser: Rng,
   whim: Rng,
@@ -391,17 +392,45 @@ fn PlainGame.card(edit self, dealt: Deal, bids: Bids) -> cards.Card {
     @moves.push("hint {choose_card(dealt.view(0), bids, 200, edit @adviser)}")
   }
 
+  if @tries_hints { @mix_hints(dealt.view(0), bids) }
+
   legal = legal_cards(dealt.hands[0], dealt.board.suit_led())
   card = legal[@whim.below(legal.size)]
   @input.add("{card}\n")
   card
 }
 
-fn plain_game(seed: Int, deal_count: Int, samples: Samples, asks_hints: Bool = false) -> PlainGame {
+// Types three of hint and try hint, at random. Each try hint is followed by a try of its card.
+fn PlainGame.mix_hints(edit self, view: View, bids: Bids) {
+  var named = List<cards.Card>()
+  for _ in 0..3 {
+    var drawn = @adviser
+    next = choose_card(view, bids, 200, edit drawn)
+    if @whim.below(3) == 0 {
+      @adviser = drawn
+      named.push(next)
+      @input.add("hint\n")
+      @moves.push("hint {next}")
+    } else {
+      card = named.last() else next
+      @input.add("try hint\ntry {card}\n")
+      @moves.push("hint {card}")
+    }
+  }
+}
+
+fn plain_game(
+  seed: Int,
+  deal_count: Int,
+  samples: Samples,
+  asks_hints: Bool = false,
+  tries_hints: Bool = false,
+) -> PlainGame {
   var shuffler = random.stream(seed, 0)
   var plain = PlainGame {
     samples,
     asks_hints,
+    tries_hints,
     thinker: random.stream(seed, 1),
     adviser: random.stream(seed, 2),
     whim: random.stream(seed, 3),
@@ -482,6 +511,25 @@ test "asking changes no bid, play or hint" with scenarios {
   input = asking_first("look\ntry\ntry b5\ntry 9\n", plain.input)
 
   expect_same_moves("--seed 4 --deals 2 --level medium", PlainGame { ..plain, input })
+}
+
+test "try hint is a hint's line and a try of its card, and changes nothing else" with scenarios {
+  (seed, level, samples) = each((5, "easy", 1), (6, "medium", 8))
+  plain = plain_game(seed, 2, samples, tries_hints: true)
+  with_game(() => {
+    log = run_command("--seed {seed} --deals 2 --level {level}", input: plain.input).stdout
+    printed = log.replace("How many tricks will you take?\n", "Your card?\n")
+      .split_text("Your card?\n")
+      .list()
+
+    expect moves_in(log) == plain.moves
+    for at, line in plain.input.lines() {
+      if line != "try hint" { continue }
+      card = plain.input.lines()[at + 1].trim_prefix("try ")
+      expect printed[at + 2].starts_with("{card} has strength ")
+      expect printed[at + 1] == "An old hand would play {card}.\n{printed[at + 2]}"
+    }
+  })
 }
 
 test "the table can't be read until the bids are in" with scenarios {
