@@ -206,6 +206,15 @@ fn Game.ask_card(edit self, view: View, bids: Bids) -> Card {
   // A look or a try is answered from the player's view.
   claim before answer(_, seen, known, _, _) { identical(seen, view) and known == bids }
 
+  // It's given the card of this turn's latest hint, or else the generator that a hint would use.
+  claim before answer(_, _, _, hinted, adviser) {
+    if Game.ask returned "hint" {
+      last draw_hint returned card and hinted == card
+    } else {
+      hinted is none and identical(adviser, old @adviser)
+    }
+  }
+
   // Only a hint uses up random numbers, and only from its own generator.
   claim before draw_hint(_, _, _) { last Game.ask returned "hint" }
   claim identical(@shuffler, old @shuffler) and identical(@thinker, old @thinker)
@@ -236,6 +245,8 @@ fn Game.ask_card(edit self, view: View, bids: Bids) -> Card {
 }
 
 fn draw_hint(view: View, bids: Bids, edit adviser: Rng) -> Card {
+  claim result == next_hint(view, bids, old adviser)
+
   opponent.choose_card(view, bids, Level.hard.samples, edit adviser)
 }
 
@@ -246,6 +257,19 @@ fn next_hint(view: View, bids: Bids, adviser: Rng) -> Card {
 }
 
 fn answer(query: Query, view: View, bids: Bids, hinted: Card?, adviser: Rng) -> List<Text> {
+  proved require if hinted is some(card) { may_play(view, card) }
+
+  // A try hint tells of the hinted card, or else of the next hint's, and that card may be played.
+  claim if query is :try_hint {
+    card = hinted else next_hint(view, bids, adviser)
+    may_play(view, card) and result == [report.hint(card)] + report.try_card(view, card)
+  }
+
+  // A try of a legal card by its name gives those same lines, without the hint's.
+  claim if query is :try_card(named) and Card.parse(named) is some(card) and may_play(view, card) {
+    result == report.try_card(view, card)
+  }
+
   match query {
     :look => report.look(view, bids)
     :try_all => report.try_all(view)
@@ -270,6 +294,7 @@ pub proof fn answer_hides_other_hands(
   adviser: Rng,
 ) {
   require identical(one.board, other.board) and one.hands[player] == other.hands[player]
+  require if hinted is some(card) { may_play(one.view(player), card) }
   claim answer(query, one.view(player), bids, hinted, adviser)
     == answer(query, other.view(player), bids, hinted, adviser)
 }
