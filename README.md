@@ -47,6 +47,13 @@ At "Your card?", two commands answer, play nothing, and ask again.
 
 It considers every way that the cards still out could lie, and every legal way to finish the trick, wise or not. The card `is sure to take` the trick if it wins in all of them, `can't take` it if it wins in none, and otherwise `may take` it. Threats are the ranks of the suit led that each later seat could play with more strength. The last line is the whole swell at each stop of the card's wave where a card has yet to be played.
 
+`try hint` prints a hint's line, and then what `try` says of that card. If you've typed `hint` in this turn, it's the card that the latest one named. Otherwise it's the card that `hint` would name now. It doesn't use up a hint, so later hints are the same with it as without.
+
+    An old hand would play Tin 6.
+    Tin 6 has strength 6, and may take the trick.
+      Threats: Agnes 5 7, Bruno 4 5 7, Coral 4 5 7.
+      Swell after it: Agnes +2 now, Bruno -2 in #2, Coral +2 in #3, You -2 in #4.
+
 ## The opponents
 For each choice, an opponent imagines deals that fit what it has seen: 1 on easy, 8 on medium and 200 on hard. It tries each bid or card in all of them, plays them out with their waves, and keeps the one that ends best. Its code is given only the board, the bids and its own hand.
 
@@ -69,14 +76,15 @@ Proved about what you type:
 Proved about `look` and `try`:
 - The verdict on a card, and its threats, are exactly those that come of every way that the unseen cards could lie and every legal way to finish the trick. So however the real hands finish it, a sure card takes the trick, one that can't doesn't, and whatever beats a card that may was among its threats. Choosing the card that you asked about, and putting the verdict and threats into words, are only tested.
 - Either is answered from your own view, and the answer is the same however the cards that you can't see really lie.
-- Asking draws no random numbers, which only a hint does while you're being asked.
+- `try hint` tells of a card that you may play. Its answer is a hint's line, and then just the lines that `try` gives for that card. After a hint in the same turn, it's the card that the latest hint chose, and otherwise the one that a hint would choose at that moment.
+- Asking uses up none of the game's random numbers, which only `hint` does while you're being asked. `try hint` draws from a copy.
 
 Only tested:
 - A shuffle gives each card to each seat about equally often, and each deal that fits is about equally likely to be imagined.
 - Opponents keep the bid or card that did best in their imagined deals, time their waves, and beat random play.
 - The lead moving on each deal, the order in which bids are asked for and shown, that the game takes every turn in the way that's proved above, the totals and the printed log. A separate referee in the tests checks whole games against the rules, from the log alone.
 - Whole games match a plain version's, move for move, at each level and with hints. That version uses the real opponents, so it checks what they're given and not how they think.
-- What `look` prints, the strength and the swell that `try` prints, recognizing the two commands, and that whole games have the same bids, plays and hints with them as without.
+- What `look` prints, the strength and the swell that `try` prints, recognizing the two commands and `try hint`, that an answer is printed as it was worked out, and that whole games have the same bids, plays and hints with them as without.
 - That your bid is the one that you typed, and that a hint is printed as it was chosen.
 - `help`, `quit`, seeds, options and exit codes.
 
