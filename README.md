@@ -66,7 +66,9 @@ Proved, for the real deal and for every imagined one:
 - A bid earns the points given above, so any exact bid beats any miss. Adding them to the totals is only tested.
 
 Proved about the opponents and hints:
-- An opponent's bid or card is the one that it chose from its own hand, the real board and the real bids made so far, having heard just those before it, counting from the leader. A hint is chosen from your hand in the same way. What a seat is shown is the same whatever the other three hands hold. That their random numbers say nothing about the shuffle rests on the generator, and it's only tested that they have one of their own.
+- An opponent chooses from its own hand, the real board and the real bids made so far, and makes the bid or plays the card that it chose.
+- A hint is chosen in the same way, from your hand. That a hint about your bid is given the right earlier bids is only tested.
+- Neither is shown another seat's hand. That their random numbers are separate from the shuffle's is only tested.
 - Whenever they imagine deals, they imagine as many as `--level` says, or as hard does for a hint. That the levels mean 1, 8 and 200 is only tested.
 - An imagined deal is always found. It never gives anyone a suit that they've shown they lack, and it keeps the real board and the opponent's own hand.
 
@@ -75,17 +77,18 @@ Proved about what you type:
 
 Proved about `look` and `try`:
 - The verdict on a card, and its threats, are exactly those that come of every way that the unseen cards could lie and every legal way to finish the trick. So however the real hands finish it, a sure card takes the trick, one that can't doesn't, and whatever beats a card that may was among its threats. Choosing the card that you asked about, and putting the verdict and threats into words, are only tested.
-- Either is answered from your own view, and the answer is the same however the cards that you can't see really lie.
-- `try hint` tells of a card that you may play. Its answer is a hint's line, and then just the lines that `try` gives for that card. After a hint in the same turn, it's the card that the latest hint chose, and otherwise the one that a hint would choose at that moment.
-- Asking uses up none of the game's random numbers, which only `hint` does while you're being asked. `try hint` draws from a copy.
+- Neither gives away a hidden hand. The answer is the same however the cards that you can't see really lie.
+- `try hint` tells of a card that you may play. Its answer is a hint's line, and then just the lines that `try` gives for that card. After a hint in the same turn, it's the card that the latest hint chose. Before one, it's the card that `hint` would name, but that part is only tested.
+- Asking uses up none of the random numbers that decide later hands, opponents' choices or hints. For hints, that's proved in a turn where you don't type `hint`, and only tested in one where you do.
 
 Only tested:
 - A shuffle gives each card to each seat about equally often, and each deal that fits is about equally likely to be imagined.
 - Opponents keep the bid or card that did best in their imagined deals, time their waves, and beat random play.
 - The lead moving on each deal, the order in which bids are asked for and shown, that the game takes every turn in the way that's proved above, the totals and the printed log. A separate referee in the tests checks whole games against the rules, from the log alone.
 - Whole games match a plain version's, move for move, at each level and with hints. That version uses the real opponents, so it checks what they're given and not how they think.
-- What `look` prints, the strength and the swell that `try` prints, recognizing the two commands and `try hint`, that an answer is printed as it was worked out, and that whole games have the same bids, plays and hints with them as without.
-- That your bid is the one that you typed, and that a hint is printed as it was chosen.
+- What `look` prints, and the strength and the swell that `try` prints.
+- Recognizing `look`, `try` and `try hint`, and that whole games have the same bids, plays and hints with them as without.
+- That your bid is the one that you typed, and that a hint or an answer is printed as it was worked out.
 - `help`, `quit`, seeds, options and exit codes.
 
-Checked as the game runs: the proofs are about calls that return, and only imagining a deal is proved never to crash, given memory and stack. Elsewhere, an overflow, a bad index or an illegal card in a play-out would stop the game with a message.
+The proofs don't rule out a crash, except while a deal is being imagined, given enough memory and stack. Elsewhere, the game checks as it runs for an overflow, a bad index or an illegal card, and would stop with a message.
