@@ -417,6 +417,119 @@ test "try hint tells of the last card" with scenarios {
   )
 }
 
+test "a hint keeps a sure bid, where the guess always misses it" with scenarios {
+  expect_answers(
+    "--seed 55",
+    "3\nt7\ns9\ns3\nc7\nb9\nb6\nc4\nt8\ns7\n2\nt3\nb8\nb2\nb4\nt4\ns7\nc5\nc9\nc3\n"
+      + "3\nb7\ns5\nb9\nc7\nc3\nt9\nt2\nc8\nt1\n2\ns4\nc8\nb6\ns3\nc6\nb3\nhint\nc7\nhint\nb1\nc1\n",
+    """
+      > hint
+      An old hand would play Copper 7.
+      > hint
+      An old hand would play Brass 1.
+      """,
+  )
+}
+
+test "a hint puts a sure bid before spoiling a rival's" with scenarios {
+  expect_answers(
+    "--seed 99 --deals 1",
+    "1\nb1\nc5\nc6\nb6\nt4\ns3\nc1\nhint\ns9\ns1\n",
+    """
+      > hint
+      An old hand would play Silver 9.
+      """,
+  )
+}
+
+test "every hint in the turn keeps a sure bid, and so does try hint" with scenarios {
+  expect_answers(
+    "--seed 362 --deals 1",
+    "1\nb9\nc4\ns2\ns6\ns8\nt8\ntry hint\nhint\nhint\ntry hint\nquit\n",
+    """
+      > try hint
+      An old hand would play Silver 5.
+      Silver 5 has strength 6, and is sure to take the trick.
+        Swell after it: Bruno -2 in #8, Coral -1 in #9.
+      > hint
+      An old hand would play Silver 5.
+      > hint
+      An old hand would play Silver 5.
+      > try hint
+      An old hand would play Silver 5.
+      Silver 5 has strength 6, and is sure to take the trick.
+        Swell after it: Bruno -2 in #8, Coral -1 in #9.
+      """,
+  )
+}
+
+test "a hint leads the card that's sure to lose both tricks" with scenarios {
+  expect_answers(
+    "--seed 861 --deals 1",
+    "3\ns3\nt4\nc3\nt2\nc8\nc7\nc6\nhint\nt8\nb1\n",
+    """
+      > hint
+      An old hand would play Tin 8.
+      """,
+  )
+}
+
+test "a hint throws away the card that leaves the bid sure" with scenarios {
+  expect_answers(
+    "--seed 910 --deals 1",
+    "1\nt9\nt3\nb2\ns9\nt1\ns4\nhint\nt5\nhint\nquit\n",
+    """
+      > hint
+      An old hand would play Tin 5.
+      > hint
+      An old hand would play Silver 2.
+      """,
+  )
+}
+
+test "the hints after a corrected one are the guesses that they would have been" with scenarios {
+  expect_answers(
+    "--seed 863 --deals 2",
+    "3\ns7\nb1\ns8\nb9\nb8\nc7\nc1\nhint\nt4\n\nhint\n2\nhint\nhint\nhint\nhint\nquit\n",
+    """
+      > hint
+      An old hand would play Tin 4.
+      > hint
+      An old hand would bid 2.
+      > hint
+      An old hand would play Silver 1.
+      > hint
+      An old hand would play Silver 1.
+      > hint
+      An old hand would play Silver 1.
+      > hint
+      An old hand would play Silver 2.
+      """,
+  )
+}
+
+test "a hint is still the guess where no card is sure" with scenarios {
+  expect_answers(
+    "--seed 19 --deals 1",
+    "2\nc2\ns6\nt4\nc5\nt9\ns4\nhint\nquit\n",
+    """
+      > hint
+      An old hand would play Brass 4.
+      """,
+  )
+}
+
+test "a guess that makes sure of the bid stays, though another card would too" with scenarios {
+  expect_answers(
+    "--seed 2 --deals 1",
+    "1\ns6\nb5\ns1\nt9\nc7\nc4\nhint\nquit\n",
+    """
+      > hint
+      An old hand would play Copper 3.
+      """,
+  )
+}
+
 test "the help ends with look and try, at the start and on request" with scenarios {
   ending = """
     You can also type hint, help or quit.
