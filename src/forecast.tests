@@ -1,9 +1,5 @@
-import ./deal { Deal, legal_cards }
-import ./helpers { all_deals, board_after, card, deal_around, hand, random_position }
-
-fn choices(dealt: Deal) -> List<Card> {
-  legal_cards(dealt.hands[dealt.board.turn], dealt.board.suit_led())
-}
+import ./deal { Deal }
+import ./helpers { all_deals, board_after, card, choices, deal_around, hand, random_position }
 
 // Plays the card, and then finishes the trick in every legal way.
 fn boards_after(take dealt: Deal, played: Card) -> List<Board> {

@@ -1,5 +1,7 @@
-// Games in which the player looks and tries, through the real main.
+// Games in which the player looks, tries and asks for hints, through the real main. The last tests
+// ask for hints in random positions.
 import server/scenarios { run_command }
+import ./helpers { after_playing, choices, random_position, sure_cards }
 import ./main
 
 // Compares the answer to each look, try and hint, which is all that's printed before the next
@@ -543,4 +545,63 @@ test "the help ends with look and try, at the start and on request" with scenari
 
     expect log.contains("{ending}\n\n=== Deal 1") and log.contains("{ending}\nYour card?\n")
   })
+}
+
+// A deal that's been played at random up to the player's turn in this trick, counted from 1.
+fn players_turn(seed: Int, trick: Int) -> Deal {
+  leader = random_position(seed, 4 * (trick - 1)).board.turn
+  random_position(seed, 4 * (trick - 1) + (4 - leader) % 4)
+}
+
+// The player needs this many more tricks. The others need none or one, so their bids can be
+// spoiled.
+fn close_bids(dealt: Deal, needed: Int, edit rng: Rng) -> Bids {
+  var bids: Bids = [0; 4]
+  for seat, taken in dealt.board.taken {
+    bids[seat] = taken + if seat == player { needed } else { rng.below(2) }
+  }
+
+  bids
+}
+
+test "a hint is a hard opponent's guess, unless only other cards make sure of the bid" {
+  (seed, trick) = (each(0..40), each(6..=9))
+  real = players_turn(seed, trick)
+  var adviser = random.new(seed)
+  for needed in 0..=10 - trick {
+    bids = close_bids(real, needed, edit adviser)
+    var guesser = copy adviser
+    guess = opponent.choose_card(real.view(player), bids, 200, edit guesser)
+    sure: List<Card> = if trick >= 7 { sure_cards(real, bids[player]) } else { [] }
+    tried = next_hint(real.view(player), bids, adviser)
+    hinted = draw_hint(real.view(player), bids, edit adviser)
+
+    expect if sure.is_empty() or sure.has(guess) { hinted == guess } else { sure.has(hinted) }
+    expect tried == hinted
+    expect adviser.below(1 << 60) == guesser.below(1 << 60)  // So later guesses are the same too.
+  }
+}
+
+// Whether following the hints makes the player's bid, whatever the others play from these hands.
+fn hints_make_bid(dealt: Deal, bids: Bids, adviser: Rng) -> Bool {
+  if dealt.board.is_over() { return dealt.board.taken[player] == bids[player] }
+  var drawn = adviser
+  cards: List<Card> = if dealt.board.turn == player {
+    [draw_hint(dealt.view(player), bids, edit drawn)]
+  } else {
+    choices(dealt)
+  }
+
+  cards.all(card => hints_make_bid(after_playing(dealt, card), bids, drawn))
+}
+
+test "once the player can make sure of their bid, following the hints makes it" {
+  (seed, trick) = (each(0..150), each(7..=9))
+  real = players_turn(seed, trick)
+  var adviser = random.new(seed)
+  for needed in 0..=10 - trick {
+    bids = close_bids(real, needed, edit adviser)
+
+    expect sure_cards(real, bids[player]).is_empty() or hints_make_bid(real, bids, adviser)
+  }
 }

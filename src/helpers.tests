@@ -72,3 +72,44 @@ pub fn all_deals(real: Deal, seat: Seat) -> List<Hands> {
 
   deals.filter(hands => explains_play(real.board, hands))
 }
+
+// The cards that make sure of this bid for the seat to play. It follows the rule to the letter, by
+// playing on in every deal that fits, so it's only for the last three tricks.
+pub fn sure_cards(real: Deal, bid: Int) -> List<Card> {
+  seat = real.board.turn
+  next = after_each_card(all_deals(real, seat).map(hands => Deal.of(real.board, hands)))
+  next.filter_map((played, deals) => if is_sure_in(deals, seat, bid) { played } else { none })
+}
+
+// The seat can't tell these deals apart, so it has to choose one card for all of them.
+fn is_sure_in(deals: [Deal], seat: Seat, bid: Int) -> Bool {
+  position = deals[0].board
+  if position.is_over() { return position.taken[seat] == bid }
+  next = after_each_card(deals)
+  if position.turn == seat {
+    next.any((_, rest) => is_sure_in(rest, seat, bid))
+  } else {
+    next.all((_, rest) => is_sure_in(rest, seat, bid))
+  }
+}
+
+// For each card, what it makes of the deals in which it may be played next.
+fn after_each_card(deals: [Deal]) -> Map<Card, List<Deal>> {
+  var next = Map<Card, List<Deal>>()
+  for dealt in deals {
+    for played in choices(dealt) {
+      next.get_or_insert(played, []).push(after_playing(dealt, played))
+    }
+  }
+
+  next
+}
+
+pub fn choices(dealt: Deal) -> List<Card> {
+  legal_cards(dealt.hands[dealt.board.turn], dealt.board.suit_led())
+}
+
+pub fn after_playing(take dealt: Deal, played: Card) -> Deal {
+  dealt.play(played) catch _ { panic("that card is legal") }
+  dealt
+}
