@@ -96,6 +96,14 @@ pub proof fn view_hides_other_hands(one: Deal, other: Deal, seat: Seat) {
   claim identical(one.view(seat), other.view(seat))
 }
 
+// What the seat would see once this card was played next, by itself or by another.
+pub fn View.after(self, card: Card) -> View {
+  var board = @board, hand = @hand
+  if board.turn == @seat { hand.retain(other => other != card) }
+  board.put(card)
+  View { board, seat: @seat, hand }
+}
+
 // The cards that are in the other three hands.
 pub fn View.unseen(self) -> List<Card> {
   claim every card: Card {

@@ -1,4 +1,4 @@
-// The ways in which the other seats could finish a trick, for all that the seat to play knows.
+// The ways in which the other seats could finish a trick, or play on, for all that one seat knows.
 //
 // There can be billions of ways for the unseen cards to lie, so this doesn't list them. It lists
 // the cards that could be played, and asks whether the rest could still be shared out.
@@ -49,6 +49,37 @@ pub spec fn is_legal(view: View, hands: Hands, led: Suit, ending: [Card]) -> Boo
 
 pub spec fn may_play(hand: [Card], led: Suit, card: Card) -> Bool {
   hand.has(card) and (card.suit == led or every held in hand { held.suit != led })
+}
+
+// A view, and what it tells of the other hands. A search keeps these in step from card to card,
+// since working them out each time makes it about six times as slow.
+pub type Knowledge { pub readonly view: View, pub readonly unseen: List<Card>, hidden: Hidden }
+
+pub fn Knowledge.of(view: View) -> Knowledge {
+  unseen = view.unseen()
+  Knowledge { view, hidden: Hidden.of(view, unseen), unseen }
+}
+
+// What would be known once this card was played next, or none if no deal that fits allows that.
+pub fn Knowledge.after(self, card: Card) -> Knowledge? {
+  require not @view.board.is_over()
+
+  led = @view.board.suit_led()
+  if @view.board.turn == @view.seat {
+    if deal.refusal(@view.hand, led, card) is not none { return none }
+    return Knowledge { view: @view.after(card), unseen: @unseen, hidden: @hidden }
+  }
+
+  at = (@view.board.turn + seat_count - 1 - @view.seat) % seat_count
+  if not @unseen.has(card) or not @hidden.hands[at].may_hold[Int(card.suit)] { return none }
+  var rest = @hidden
+  rest.see_play(at, card, led else card.suit)
+  if not rest.can_be_shared() { return none }
+  Knowledge {
+    view: @view.after(card),
+    unseen: @unseen.filter(other => other != card),
+    hidden: rest,
+  }
 }
 
 // Every list of this size that can be made from the choices, with repeats.
@@ -144,13 +175,14 @@ fn Hidden.after(self, ending: Ending, led: Suit) -> Hidden {
   claim is_rest(result, self, led, ending)
 
   var rest = self
-  for at, card in ending {
-    rest.stock[Int(card.suit)] -= 1
-    rest.hands[at].size -= 1
-    if card.suit != led { rest.hands[at].may_hold[Int(led)] = false }
-  }
-
+  for at, card in ending { rest.see_play(at, card, led) }
   rest
+}
+
+fn Hidden.see_play(edit self, at: Size, card: Card, led: Suit) {
+  @stock[Int(card.suit)] -= 1
+  @hands[at].size -= 1
+  if card.suit != led { @hands[at].may_hold[Int(led)] = false }
 }
 
 // By Hall's theorem, the stock can be shared out just if each group of hands has enough to fill it.
