@@ -24,6 +24,9 @@ None. SPEC.md is a short brief, and the owner has settled what it left open. REA
 11. Asking `look` or `try`, even `try hint`, changes nothing else: the same seed and answers give the same hands, bids, plays and hints.
 12. `try hint` always tells of a card that the player may play, in just the lines that `try` with that card's name gives.
 13. After a hint in the same turn, `try hint` tells of the card that the latest hint named.
+14. In the last three tricks, once the player can make sure of their bid, following the hints makes it. README.md says what makes sure of a bid.
+15. A hint names a card that the player may play, and is the same however the cards that they can't see really lie.
+16. Hints change nothing else: the same seed and answers give the same hands, and the same bids and plays by the opponents.
 
 ## Other rules
 - A rank alone plays a card if just one legal card has that rank, and an empty line plays the only legal card. Case and spaces in a card don't matter, and the rank may come first.
@@ -33,7 +36,9 @@ None. SPEC.md is a short brief, and the owner has settled what it left open. REA
 - The log says that the swell carried a trick's winner past a card only if that card followed suit with a higher rank and was weaker. It names the highest of those.
 - Players with the same highest total share the win.
 - An opponent bids for its own points, and plays for its lead over the other three in that deal, so it will spoil a rival's bid.
-- A hint is what a hard opponent would do with your view. Asking again imagines new deals, so a close choice may get another answer. Asking changes nothing else in the game.
+- A hint starts as a guess, which is what a hard opponent would do with your view. Asking again imagines new deals, so a close choice may get another answer.
+- In tricks 7 to 9, a guess that doesn't make sure of your bid gives way to a card that does, or if two do, to the one that was dealt first. A guess that makes sure of it stays. The wording is the same either way, and so are all later hints.
+- A hint is chosen in the same way at every level, and comes without a noticeable wait.
 - `look` and `try` ignore case and extra spaces, are the same at every level, and answer without a noticeable wait. During the bidding, either gets "Bid first. Then you can look, or try a card.", whatever follows `try`.
 - `look`'s chart has a column for each trick of this deal that a wave so far reaches. With no card left in the other hands, it says "Still out: nothing". Opponents who have failed to follow a suit are listed in seat order.
 - `try` needs a space before its card, which is read, or refused, just as a play would be. `try` alone goes in the order that the hand is shown.

@@ -54,8 +54,16 @@ It considers every way that the cards still out could lie, and every legal way t
       Threats: Agnes 5 7, Bruno 4 5 7, Coral 4 5 7.
       Swell after it: Agnes +2 now, Bruno -2 in #2, Coral +2 in #3, You -2 in #4.
 
+## Hints
+In tricks 7, 8 and 9, if some card makes sure of your bid, a hint names such a card, even where another might spoil a rival's bid. A card *makes sure of your bid* if, after it, you can always end the deal with exactly your bid:
+- however the cards still out lie, given the hands' sizes and the suits shown to be lacking;
+- whatever legal cards the others play, wise or not;
+- choosing each of your later cards only from what you've seen by then.
+
+Before trick 7, or where no card is sure, a hint is a hard opponent's guess, which plays for your lead over the other three and can risk your bid. A hint doesn't say which kind it is.
+
 ## The opponents
-For each choice, an opponent imagines deals that fit what it has seen: 1 on easy, 8 on medium and 200 on hard. It tries each bid or card in all of them, plays them out with their waves, and keeps the one that ends best. Its code is given only the board, the bids and its own hand.
+For each choice, an opponent imagines deals that fit what it has seen: 1 on easy, 8 on medium and 200 on hard. It tries each bid or card in all of them, plays them out with their waves, and keeps the one that ends best. Its code is given only the board, the bids and its own hand. It doesn't search as a late hint does, so an opponent can miss a sure finish.
 
 ## What's proved, and what's tested
 Proved, for the real deal and for every imagined one:

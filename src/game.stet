@@ -3,6 +3,7 @@ import io
 import random { Rng }
 import ./cards { Card, Seat, hand_size, seat_after, seat_count }
 import ./deal { Deal, View }
+import ./hint { choose_hint }
 import ./opponent { Level }
 import ./reply { Mistake, Query }
 import ./report { does, player }
@@ -247,13 +248,13 @@ fn Game.ask_card(edit self, view: View, bids: Bids) -> Card {
 fn draw_hint(view: View, bids: Bids, edit adviser: Rng) -> Card {
   claim result == next_hint(view, bids, old adviser)
 
-  opponent.choose_card(view, bids, Level.hard.samples, edit adviser)
+  choose_hint(view, bids, edit adviser)
 }
 
 // The card that a hint would name now. It draws from a copy, so that later hints stay as they were.
 fn next_hint(view: View, bids: Bids, adviser: Rng) -> Card {
   var spare = adviser
-  opponent.choose_card(view, bids, Level.hard.samples, edit spare)
+  choose_hint(view, bids, edit spare)
 }
 
 fn answer(query: Query, view: View, bids: Bids, hinted: Card?, adviser: Rng) -> List<Text> {

@@ -2,7 +2,8 @@
 import random { Rng }
 import server/scenarios { CommandResult, run_command }
 import ./cards { Seat }
-import ./deal { Deal, View, legal_cards }
+import ./deal { Deal, legal_cards }
+import ./helpers { sure_cards }
 import ./opponent { Samples, choose_bid, choose_card }
 import ./score { Bid, Bids }
 
@@ -389,10 +390,10 @@ fn PlainGame.card(edit self, dealt: Deal, bids: Bids) -> cards.Card {
 
   if @asks_hints {
     @input.add("hint\n")
-    @moves.push("hint {choose_card(dealt.view(0), bids, 200, edit @adviser)}")
+    @moves.push("hint {plain_hint(dealt, bids, edit @adviser)}")
   }
 
-  if @tries_hints { @mix_hints(dealt.view(0), bids) }
+  if @tries_hints { @mix_hints(dealt, bids) }
 
   legal = legal_cards(dealt.hands[0], dealt.board.suit_led())
   card = legal[@whim.below(legal.size)]
@@ -400,12 +401,21 @@ fn PlainGame.card(edit self, dealt: Deal, bids: Bids) -> cards.Card {
   card
 }
 
+// Where two sure cards could replace the guess, either would do. Like the game, this takes the
+// first that was dealt.
+fn plain_hint(dealt: Deal, bids: Bids, edit adviser: Rng) -> cards.Card {
+  guess = choose_card(dealt.view(0), bids, 200, edit adviser)
+  if dealt.board.trick() + 1 < 7 { return guess }
+  sure = sure_cards(dealt, bids[0])
+  if sure.has(guess) { guess } else { sure.first() else guess }
+}
+
 // Types three of hint and try hint, at random. Each try hint is followed by a try of its card.
-fn PlainGame.mix_hints(edit self, view: View, bids: Bids) {
+fn PlainGame.mix_hints(edit self, dealt: Deal, bids: Bids) {
   var named = List<cards.Card>()
   for _ in 0..3 {
     var drawn = @adviser
-    next = choose_card(view, bids, 200, edit drawn)
+    next = plain_hint(dealt, bids, edit drawn)
     if @whim.below(3) == 0 {
       @adviser = drawn
       named.push(next)
@@ -483,7 +493,8 @@ test "opponents are hard unless a level is given" with scenarios {
   expect_same_moves("--seed 1 --deals 1", plain_game(1, 1, 200))
 }
 
-test "a hint is what a hard opponent would do with the player's view" with scenarios {
+test "a hint is a sure card, or what a hard opponent would do with the player's view"
+    with scenarios {
   expect_same_moves("--seed 2 --deals 2 --level easy", plain_game(2, 2, 1, asks_hints: true))
 }
 
