@@ -34,9 +34,19 @@ fn is_sure(known: Knowledge, bid: Bid) -> Bool {
   if view.board.is_over() { return needed == 0 }
   if needed < 0 or needed > hand_size - view.board.trick() { return false }
 
+  // With none of its suits still out, the seat takes every trick if it leads, and otherwise none.
+  // Most of the largest searches end here, which keeps a hint quick.
+  if view.board.open_trick().is_empty() and not shares_a_suit(view.hand, known.unseen) {
+    return needed == if view.board.turn == view.seat { view.hand.size } else { 0 }
+  }
+
   if view.board.turn == view.seat {
     view.hand.any(card => is_sure_after(known, card, bid))
   } else {
     known.unseen.all(card => known.after(card) is not some(next) or is_sure(next, bid))
   }
+}
+
+fn shares_a_suit(hand: [Card], others: [Card]) -> Bool {
+  hand.any(held => others.any(other => other.suit == held.suit))
 }

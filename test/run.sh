@@ -40,6 +40,11 @@ wait $!
 { echo 2; yes try | head -n 100; } | timeout 30 "$PROGRAM" --seed 54 --level easy > tried
 test "$(grep -c ' has strength ' tried)" = 900
 
+# This search for a sure bid was the longest of 160,000. Twenty hints take about three seconds.
+{ printf '%s\n' 3 b8 s1 c7 c5 c2 b9; yes hint | head -n 20; } |
+  timeout 30 "$PROGRAM" --seed 8643 --level easy > hinted
+test "$(sed -n '/Trick 7/,$p' hinted | grep -c '^An old hand would play ')" = 20
+
 # A very long line is just another mistake.
 head -c 10000000 /dev/zero | tr '\0' x | "$PROGRAM" > long
 grep -q 'Type a number from 0 to 9' long
