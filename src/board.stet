@@ -26,6 +26,7 @@ pub type Board {
 
   // The swell is the sum of the waves of the cards played so far.
   claim every trick: Trick, seat: Seat { @swell.at(trick, seat) == waves_at(@plays, trick, seat) }
+  claim @swell.is_within(3 * @plays.size)  // So it can't overflow, even past the last trick.
 
   // A card's strength is exactly its rank plus the waves that earlier cards sent to its seat.
   claim every at, play in @plays {

@@ -1,5 +1,7 @@
 // A deal in progress: the board and the four hands. It may be the real one, or one that an opponent
 // imagines, and both are played by the same rules.
+part proofs/deal
+
 import random { Rng }
 import ./board { Board, Play, shown_lack }
 import ./cards { Card, Seat, Suit, hand_size, seat_count }
@@ -98,9 +100,27 @@ pub proof fn view_hides_other_hands(one: Deal, other: Deal, seat: Seat) {
 
 // What the seat would see once this card was played next, by itself or by another.
 pub fn View.after(self, card: Card) -> View {
+  proved require could_come_next(self, card)
+  claim result.seat == @seat and is_after(result.board, @board, card)
+  claim result.hand
+    == if @board.turn == @seat { @hand.filter(other => other != card) } else { @hand }
+
+  // A proof may suppose that it returns, even for a card that no search has tried.
+  claim never panics
+  claim terminates
+
   var board = @board, hand = @hand
   if board.turn == @seat { hand.retain(other => other != card) }
   board.put(card)
+  prove every hands: Hands {
+    if allows_next(self, hands, card) {
+      could_be_dealt(board.plays, hands_after(hands, @board.turn, card))
+        and hands_after(hands, @board.turn, card)[@seat] == hand
+    }
+  } by {
+    still_fits(@board, board, hands, card)
+  }
+
   View { board, seat: @seat, hand }
 }
 

@@ -2,11 +2,13 @@
 //
 // There can be billions of ways for the unseen cards to lie, so this doesn't list them. It lists
 // the cards that could be played, and asks whether the rest could still be shared out.
-part proofs/endings
+part proofs/endings, proofs/knowledge
 
 import ./board { shown_lack }
 import ./cards { Card, Suit, hand_size, seat_after, seat_count }
-import ./deal { Hands, View, cards_left, could_be_dealt }
+import ./deal {
+  Hands, View, allows_next, cards_left, could_come_next, could_lie, may_play, suit_to_follow,
+}
 import ./imagine
 
 // A card for each seat that has yet to play, in the order of play.
@@ -36,26 +38,20 @@ pub spec fn is_possible(view: View, led: Suit, ending: [Card]) -> Bool {
   }
 }
 
-// The cards could lie this way, for all that the seat has seen.
-pub spec fn could_lie(view: View, hands: Hands) -> Bool {
-  could_be_dealt(view.board.plays, hands) and hands[view.seat] == view.hand
-}
-
 // The ending finishes the trick, and each later seat may play its card from these hands.
 pub spec fn is_legal(view: View, hands: Hands, led: Suit, ending: [Card]) -> Bool {
   ending.size == 3 - view.board.plays.size % 4
     and every at, card in ending { may_play(hands[(view.seat + 1 + at) % 4], led, card) }
 }
 
-pub spec fn may_play(hand: [Card], led: Suit, card: Card) -> Bool {
-  hand.has(card) and (card.suit == led or every held in hand { held.suit != led })
-}
-
 // A view, and what it tells of the other hands. A search keeps these in step from card to card,
 // since working them out each time makes it about six times as slow.
 pub type Knowledge { pub readonly view: View, pub readonly unseen: List<Card>, hidden: Hidden }
+  claim imagine.are_unseen(@unseen, @view) and describes(@hidden, @view, @unseen)
 
 pub fn Knowledge.of(view: View) -> Knowledge {
+  claim identical(result.view, view)
+
   unseen = view.unseen()
   Knowledge { view, hidden: Hidden.of(view, unseen), unseen }
 }
@@ -63,23 +59,28 @@ pub fn Knowledge.of(view: View) -> Knowledge {
 // What would be known once this card was played next, or none if no deal that fits allows that.
 pub fn Knowledge.after(self, card: Card) -> Knowledge? {
   require not @view.board.is_over()
+  claim (result is not none) == could_come_next(@view, card)
+  claim if result is some(next) { identical(next.view, @view.after(card)) }
 
   led = @view.board.suit_led()
   if @view.board.turn == @view.seat {
+    proof deal.own_card_is_known(@view, card)
     if deal.refusal(@view.hand, led, card) is not none { return none }
-    return Knowledge { view: @view.after(card), unseen: @unseen, hidden: @hidden }
+    view = @view.after(card)
+    proof own_card_tells_nothing(@view, @unseen, @hidden, card, view)
+    return Knowledge { view, unseen: @unseen, hidden: @hidden }
   }
 
   at = (@view.board.turn + seat_count - 1 - @view.seat) % seat_count
+  proof next_card_is_holdable(@view, @unseen, @hidden, at, card)
   if not @unseen.has(card) or not @hidden.hands[at].may_hold[Int(card.suit)] { return none }
   var rest = @hidden
   rest.see_play(at, card, led else card.suit)
+  proof next_card_leaves_enough(@view, @unseen, @hidden, at, card, rest)
   if not rest.can_be_shared() { return none }
-  Knowledge {
-    view: @view.after(card),
-    unseen: @unseen.filter(other => other != card),
-    hidden: rest,
-  }
+  view = @view.after(card)
+  proof describes_the_rest(@view, @unseen, @hidden, at, card, rest, view)
+  Knowledge { view, unseen: @unseen.filter(other => other != card), hidden: rest }
 }
 
 // Every list of this size that can be made from the choices, with repeats.
@@ -180,6 +181,8 @@ fn Hidden.after(self, ending: Ending, led: Suit) -> Hidden {
 }
 
 fn Hidden.see_play(edit self, at: Size, card: Card, led: Suit) {
+  claim is_rest_after(self, old self, at, card, led)
+
   @stock[Int(card.suit)] -= 1
   @hands[at].size -= 1
   if card.suit != led { @hands[at].may_hold[Int(led)] = false }

@@ -3,7 +3,7 @@ part proofs/forecast
 
 import ./board { Board, Play, waves_at, winner }
 import ./cards { Card, Rank, Seat, Suit }
-import ./deal { Deal, View }
+import ./deal { Deal, View, suit_to_follow }
 import ./endings { Ending, is_legal, is_possible, possible_endings }
 import ./waves { wave_height }
 

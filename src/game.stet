@@ -253,6 +253,8 @@ fn draw_hint(view: View, bids: Bids, edit adviser: Rng) -> Card {
 
 // The card that a hint would name now. It draws from a copy, so that later hints stay as they were.
 fn next_hint(view: View, bids: Bids, adviser: Rng) -> Card {
+  claim hint.keeps_sure_bid(view, bids[view.seat], result)
+
   var spare = adviser
   choose_hint(view, bids, edit spare)
 }
@@ -298,6 +300,13 @@ pub proof fn answer_hides_other_hands(
   require if hinted is some(card) { may_play(one.view(player), card) }
   claim answer(query, one.view(player), bids, hinted, adviser)
     == answer(query, other.view(player), bids, hinted, adviser)
+}
+
+// And so is a hint.
+pub proof fn hint_hides_other_hands(one: Deal, other: Deal, bids: Bids, adviser: Rng) {
+  require identical(one.board, other.board) and one.hands[player] == other.hands[player]
+  require one.board.turn == player and not one.board.is_over()
+  claim next_hint(one.view(player), bids, adviser) == next_hint(other.view(player), bids, adviser)
 }
 
 // Returns the player's answer, after dealing with the commands that work at any question.

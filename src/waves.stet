@@ -26,13 +26,24 @@ pub type Swell { heights: [[Int; seat_count]; hand_size + wave_life] }
 
 pub fn Swell.calm() -> Swell {
   claim every trick: Trick, seat: Seat { result.at(trick, seat) == 0 }
+  claim result.is_within(0)
 
   Swell { heights: [[0; seat_count]; hand_size + wave_life] }
 }
 
 pub fn Swell.at(self, trick: Trick, seat: Seat) -> Int { @heights[trick][seat] }
 
+pub spec fn Swell.is_within(self, bound: Int) -> Bool {
+  every row in 0..hand_size + wave_life, seat in 0..seat_count {
+    -bound <= @heights[row][seat] <= bound
+  }
+}
+
 pub fn Swell.add_wave(edit self, made_in: Trick, from: Seat, rank: Rank) {
+  claim every bound: Size {
+    if (old self).is_within(bound) { @is_within(bound + 3) }
+  }
+
   claim every trick: Trick, seat: Seat {
     @at(trick, seat) == (old self).at(trick, seat) + wave_height(from, rank, trick - made_in, seat)
   }

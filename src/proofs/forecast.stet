@@ -1,14 +1,6 @@
 // What it means for an ending to leave a card the winner, and why the board agrees.
 part of forecast
 
-spec fn suit_to_follow(start: Board, card: Card) -> Suit {
-  if start.plays.size % 4 == 0 {
-    card.suit
-  } else {
-    start.plays[start.plays.size / 4 * 4].card.suit
-  }
-}
-
 spec fn own_strength(start: Board, card: Card) -> Int {
   card.rank + waves_at(start.plays, start.plays.size / 4, start.turn)
 }
@@ -132,7 +124,7 @@ pub proof fn is_never_wrong(real: Deal, card: Card, ending: Ending, end: Board) 
   }
 
   view = real.view(real.board.turn)
-  prove endings.could_lie(view, real.hands)  // The real hands are one way for the cards to lie.
+  prove deal.could_lie(view, real.hands)  // The real hands are one way for the cards to lie.
   prove is_possible(view, suit_to_follow(real.board, card), ending)
   ends_as_foreseen(real.board, card, ending, end)
 }
