@@ -64,7 +64,6 @@ pub fn Knowledge.after(self, card: Card) -> Knowledge? {
 
   led = @view.board.suit_led()
   if @view.board.turn == @view.seat {
-    proof deal.own_card_is_known(@view, card)
     if deal.refusal(@view.hand, led, card) is not none { return none }
     view = @view.after(card)
     proof own_card_tells_nothing(@view, @unseen, @hidden, card, view)

@@ -50,14 +50,13 @@ fn is_sure(known: Knowledge, bid: Bid) -> Bool {
   needed = bid - view.board.taken[view.seat]
   if view.board.is_over() { return needed == 0 }
   if needed < 0 or needed > hand_size - view.board.trick() {
-    proof is_within_reach(view, bid)
+    proof is_out_of_reach(view, bid)
     return false
   }
 
   // With none of its suits still out, the seat takes every trick if it leads, and otherwise none.
   // Most of the largest searches end here, which keeps a hint quick.
   if view.board.open_trick().is_empty() and not shares_a_suit(view.hand, known.unseen) {
-    prove shares_no_suit(view)
     proof takes_all_or_none(view, bid)
     return needed == if view.board.turn == view.seat { view.hand.size } else { 0 }
   }

@@ -52,8 +52,6 @@ pub proof fn one_more_play(start: Board, next: Board, card: Card) {
       == (shown_lack(start.plays, seat, suit)
         or (seat == start.turn and suit == suit_to_follow(start, card) and card.suit != suit))
   }
-
-  prove next.plays == start.plays + [next.plays[start.plays.size]]
 }
 
 spec fn hands_after(hands: Hands, seat: Seat, card: Card) -> Hands {
@@ -81,19 +79,6 @@ proof fn still_fits(start: Board, next: Board, hands: Hands, card: Card) {
     copies(next.plays, hands_after(hands, start.turn, card), other) == 1
   } by {
     prove copies(start.plays, hands, other) == 1
-  }
-}
-
-// A seat knows which of its own cards it may play, since its hand is the same in each deal that
-// fits.
-pub proof fn own_card_is_known(view: View, card: Card) {
-  require view.board.turn == view.seat and view.board.plays.size < 36
-  claim could_come_next(view, card) == may_play(view.hand, suit_to_follow(view.board, card), card)
-
-  prove every hands: Hands {
-    if could_lie(view, hands) {
-      allows_next(view, hands, card) == may_play(view.hand, suit_to_follow(view.board, card), card)
-    }
   }
 }
 
@@ -125,9 +110,7 @@ pub proof fn some_card_comes_next(view: View) {
     }
   } by {
     hand = hands[view.board.turn]
-    prove hand.size > 0
     card = hand.first_where(held => held.suit == suit_to_follow(view.board, held)) else hand[0]
     prove allows_next(view, hands, card)
-    prove could_come_next(view, card)
   }
 }

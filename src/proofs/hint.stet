@@ -47,7 +47,7 @@ proof fn is_settled(view: View, bid: Int, answer: Bool) {
   deal.some_card_comes_next(view)
 }
 
-proof fn is_within_reach(view: View, bid: Int) {
+proof fn is_out_of_reach(view: View, bid: Int) {
   require not 0 <= bid - view.board.taken[view.seat] <= tricks_left(view)
   claim not can_make_sure(view, bid)
   decreases 36 - view.board.plays.size
@@ -56,7 +56,7 @@ proof fn is_within_reach(view: View, bid: Int) {
     prove every card: Card {
       if could_come_next(view, card) { not can_make_sure(view.after(card), bid) }
     } by {
-      is_within_reach(view.after(card), bid)
+      is_out_of_reach(view.after(card), bid)
     }
 
     is_settled(view, bid, false)
@@ -111,9 +111,6 @@ proof fn stays_used_up(view: View, card: Card) {
   } else {
     not is_used_up(view, card.suit)
   }
-
-  deal.comes_from_the_right_hand(view, card)
-  deal.one_more_play(view.board, view.after(card).board, card)
 }
 
 proof fn takes_all_or_none(view: View, bid: Int) {

@@ -34,8 +34,8 @@ spec fn starting_at(hidden: Hidden, at: Int) -> Hidden {
 
 proof fn is_like_an_ending(hidden: Hidden, rest: Hidden, at: Int, card: Card, led: Suit) {
   require 0 <= at < 3 and is_rest_after(rest, hidden, at, card, led)
-  claim is_rest(starting_at(rest, at), starting_at(hidden, at), led, [card]) by { cases at }
-  claim is_enough(starting_at(rest, at)) == is_enough(rest) by { cases at }
+  claim is_rest(starting_at(rest, at), starting_at(hidden, at), led, [card])
+  claim is_enough(starting_at(rest, at)) == is_enough(rest)
 }
 
 proof fn lies_start_anywhere(view: View, unseen: [Card], hidden: Hidden, at: Int, hands: Hands) {
@@ -46,9 +46,7 @@ proof fn lies_start_anywhere(view: View, unseen: [Card], hidden: Hidden, at: Int
     hands[view.board.turn],
     hands[(view.seat + 1 + (at + 1) % 3) % 4],
     hands[(view.seat + 1 + (at + 2) % 3) % 4],
-  ) by {
-    cases at
-  }
+  )
 
   lies_are_sharings(view, unseen, hidden, hands)
 }
@@ -65,8 +63,6 @@ proof fn next_card_is_holdable(view: View, unseen: [Card], hidden: Hidden, at: I
     }
   } by {
     lies_start_anywhere(view, unseen, hidden, at, hands)
-    prove hands[view.board.turn].count_of(card) >= 1
-    prove unseen.count_of(card) >= 1
   }
 }
 
@@ -139,7 +135,7 @@ proof fn has_room_at_turn(view: View, unseen: [Card], hidden: Hidden, at: Int) {
   require is_turn_of(view, unseen, hidden, at)
   claim has_room_for(starting_at(hidden, at), unseen) and hidden.hands[at].size > 0
 
-  prove has_room_for(hidden, unseen) by { cases view.seat }
+  prove has_room_for(hidden, unseen)  // The order of the hands doesn't matter.
 }
 
 proof fn sharing_allows_next(
@@ -166,7 +162,6 @@ proof fn sharing_allows_next(
   }
 
   lies_start_anywhere(view, unseen, hidden, at, hands)
-  prove allows_next(view, hands, card)
 }
 
 proof fn own_card_tells_nothing(
@@ -184,7 +179,6 @@ proof fn own_card_tells_nothing(
   claim imagine.are_unseen(unseen, next) and describes(hidden, next, unseen)
 
   deal.one_more_play(view.board, next.board, card)
-  prove deal.seen_copies(view.board.plays, view.hand, card) <= 1
   prove view.hand.count(held => held == card) == 1
 }
 
