@@ -9,6 +9,7 @@ None. SPEC.md is a short brief, and the owner has settled what it left open. REA
 - **Scoring:** only an exact bid earns points.
 - **A second hint** may differ on a close choice.
 - **Opponents play for the current deal,** and ignore the totals.
+- **Your own sure bid comes first** in a late hint, even where another card might spoil a rival's. Opponents can still miss a sure finish.
 
 ## What must always hold
 1. A card's strength is exactly its printed rank plus the waves at its seat.

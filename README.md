@@ -75,10 +75,15 @@ Proved, for the real deal and for every imagined one:
 
 Proved about the opponents and hints:
 - An opponent chooses from its own hand, the real board and the real bids made so far, and makes the bid or plays the card that it chose.
-- A hint is chosen in the same way, from your hand. That a hint about your bid is given the right earlier bids is only tested.
+- A hint's guess is chosen in the same way, from your hand. That a hint about your bid is given the right earlier bids is only tested.
 - Neither is shown another seat's hand. That their random numbers are separate from the shuffle's is only tested.
 - Whenever they imagine deals, they imagine as many as `--level` says, or as hard does for a hint. That the levels mean 1, 8 and 200 is only tested.
 - An imagined deal is always found. It never gives anyone a suit that they've shown they lack, and it keeps the real board and the opponent's own hand.
+
+Proved about hints for a card, from `hint` or `try hint`:
+- In tricks 7, 8 and 9, if some card makes sure of your bid, the hint is such a card. If the guess is one, or none is, or it's an earlier trick, the hint is the guess.
+- In those tricks, a bid that you can make sure of stays sure after the hinted card, and after any legal card from another seat. One that's sure when the deal ends has been made. So following the hints makes it.
+- A hint names a card that you may play, and is the same however the cards that you can't see really lie.
 
 Proved about what you type:
 - A card that you name is accepted just when you may play it from your real hand, and it's the card that goes down. No line is read as a card that you may not play. Reading the line, recognizing a card's name, and the shortcuts are only tested.
@@ -93,7 +98,8 @@ Only tested:
 - A shuffle gives each card to each seat about equally often, and each deal that fits is about equally likely to be imagined.
 - Opponents keep the bid or card that did best in their imagined deals, time their waves, and beat random play.
 - The lead moving on each deal, the order in which bids are asked for and shown, that the game takes every turn in the way that's proved above, the totals and the printed log. A separate referee in the tests checks whole games against the rules, from the log alone.
-- Whole games match a plain version's, move for move, at each level and with hints. That version uses the real opponents, so it checks what they're given and not how they think.
+- Whole games match a plain version's, move for move, at each level and with hints. That version uses the real opponents, so it checks what they're given and not how they think. It finds sure cards by playing out every deal that fits.
+- A corrected hint leaves later hints as they would have been, and a hint is quick. The slowest search found in 160,000 deals took under 0.2 seconds, and most take under a thousandth.
 - What `look` prints, and the strength and the swell that `try` prints.
 - Recognizing `look`, `try` and `try hint`, and that whole games have the same bids, plays and hints with them as without.
 - That your bid is the one that you typed, and that a hint or an answer is printed as it was worked out.

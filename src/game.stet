@@ -254,6 +254,7 @@ fn draw_hint(view: View, bids: Bids, edit adviser: Rng) -> Card {
 // The card that a hint would name now. It draws from a copy, so that later hints stay as they were.
 fn next_hint(view: View, bids: Bids, adviser: Rng) -> Card {
   claim hint.keeps_sure_bid(view, bids[view.seat], result)
+  claim last choose_hint returned card and result == card
 
   var spare = adviser
   choose_hint(view, bids, edit spare)
