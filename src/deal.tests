@@ -1,4 +1,4 @@
-import ./helpers { board_after, card, deal_around, hand }
+import ./helpers { board_after, card, deal_around, hand, random_choice }
 
 test "a player who has the suit led must follow it" {
   held = hand("b1 b5 t9")
@@ -20,10 +20,7 @@ test "any legal cards play a deal out, with a card from each seat in each trick"
   leader: Seat,
 ) {
   var rng = random.new(seed), game = Deal.shuffled(leader, edit rng)
-  while not game.board.is_over() {
-    legal = legal_cards(game.hands[game.board.turn], game.board.suit_led())
-    game.play(legal[rng.below(legal.size)])
-  }
+  while not game.board.is_over() { game.play(random_choice(game, edit rng)) }
 
   expect game.hands.all(held => held.is_empty())
   expect game.board.taken.sum() == 9

@@ -1,9 +1,11 @@
 import ./deal { Deal }
-import ./helpers { all_deals, board_after, card, choices, deal_around, hand, random_position }
+import ./helpers {
+  after_playing, all_deals, board_after, card, choices, deal_around, hand, random_position,
+}
 
 // Plays the card, and then finishes the trick in every legal way.
-fn boards_after(take dealt: Deal, played: Card) -> List<Board> {
-  dealt.play(played) catch _ { panic("that card is legal") }
+fn boards_after(start: Deal, played: Card) -> List<Board> {
+  dealt = after_playing(start, played)
   if dealt.board.open_trick().is_empty() { return [dealt.board] }
   choices(dealt).flat_map(next => boards_after(dealt, next))
 }

@@ -1,5 +1,5 @@
-// Short ways to write down cards and positions.
-import random
+// Short ways to write down cards and positions, and slow searches to check the real ones against.
+import random { Rng }
 import ./board { Board }
 import ./cards { Card, Seat }
 import ./deal { Deal, Hands, legal_cards }
@@ -27,14 +27,25 @@ pub fn deal_around(position: Board, seat: Seat, held: [Card]) -> Deal {
   Deal.of(position, hands)
 }
 
+// The cards that the seat to play may choose from.
+pub fn choices(dealt: Deal) -> List<Card> {
+  legal_cards(dealt.hands[dealt.board.turn], dealt.board.suit_led())
+}
+
+pub fn random_choice(dealt: Deal, edit rng: Rng) -> Card {
+  legal = choices(dealt)
+  legal[rng.below(legal.size)]
+}
+
+pub fn after_playing(take dealt: Deal, played: Card) -> Deal {
+  dealt.play(played) catch _ { panic("that card is legal") }
+  dealt
+}
+
 // A shuffled deal after this many cards have been played at random.
 pub fn random_position(seed: Int, played: Int) -> Deal {
   var rng = random.new(seed), position = Deal.shuffled(rng.below(4), edit rng)
-  for _ in 0..played {
-    legal = legal_cards(position.hands[position.board.turn], position.board.suit_led())
-    position.play(legal[rng.below(legal.size)])
-  }
-
+  for _ in 0..played { position.play(random_choice(position, edit rng)) }
   position
 }
 
@@ -103,13 +114,4 @@ fn after_each_card(deals: [Deal]) -> Map<Card, List<Deal>> {
   }
 
   next
-}
-
-pub fn choices(dealt: Deal) -> List<Card> {
-  legal_cards(dealt.hands[dealt.board.turn], dealt.board.suit_led())
-}
-
-pub fn after_playing(take dealt: Deal, played: Card) -> Deal {
-  dealt.play(played) catch _ { panic("that card is legal") }
-  dealt
 }

@@ -2,8 +2,8 @@
 import random { Rng }
 import server/scenarios { CommandResult, run_command }
 import ./cards { Seat }
-import ./deal { Deal, legal_cards }
-import ./helpers { sure_cards }
+import ./deal { Deal }
+import ./helpers { random_choice, sure_cards }
 import ./opponent { Samples, choose_bid, choose_card }
 import ./score { Bid, Bids }
 
@@ -395,8 +395,7 @@ fn PlainGame.card(edit self, dealt: Deal, bids: Bids) -> cards.Card {
 
   if @tries_hints { @mix_hints(dealt, bids) }
 
-  legal = legal_cards(dealt.hands[0], dealt.board.suit_led())
-  card = legal[@whim.below(legal.size)]
+  card = random_choice(dealt, edit @whim)
   @input.add("{card}\n")
   card
 }

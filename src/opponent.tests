@@ -1,5 +1,5 @@
 import ./cards { Seat }
-import ./helpers { board_after, card, deal_around, hand, random_position }
+import ./helpers { board_after, card, choices, deal_around, hand, random_choice, random_position }
 
 // Two tricks are left. Tin 8 leads with a strength of 9, and seat 3 can only throw a card away. Its
 // heavy card would lift seat 0's Tin 6 or 7 over the lead, and its light card wouldn't.
@@ -47,13 +47,11 @@ test "an opponent scores far more than players who pick cards at random" {
     var rng = random.new(seed), game = random_position(seed, 0), bids: Bids = [2; 4]
     bids[0] = choose_bid(game.view(0), [none; 4], 20, edit rng)
     while not game.board.is_over() {
-      seat: Seat = game.board.turn
-      legal = legal_cards(game.hands[seat], game.board.suit_led())
       game.play(
-        if seat == 0 {
+        if game.board.turn == 0 {
           choose_card(game.view(0), bids, 20, edit rng)
         } else {
-          legal[rng.below(legal.size)]
+          random_choice(game, edit rng)
         }
       )
     }
@@ -110,7 +108,7 @@ test "no other card would put an opponent further ahead in the deals that it ima
   view = real.view(real.board.turn)
   var rng = random.new(seed), same_rng = random.new(seed), leads = Map<Card, Int>()
   for imagined in imagine_deals(view, samples, edit same_rng) {
-    for choice in legal_cards(view.hand, view.board.suit_led()) {
+    for choice in choices(real) {
       var tried = copy imagined
       tried.play(choice)
       points = final_points(tried, bids)
