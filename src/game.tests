@@ -2,26 +2,7 @@
 // ask for hints in random positions.
 import server/scenarios { run_command }
 import ./helpers { after_playing, choices, random_position, sure_cards }
-import ./main
-
-// Compares the answer to each look, try and hint, which is all that's printed before the next
-// question.
-fn expect_answers(arguments: Str, input: Str, expected: Str) {
-  scenarios.run(main.main, autostart: false, () => {
-    run = run_command(arguments, input: input)
-    log = run.stdout.replace("How many tricks will you take?\n", "Your card?\n")
-    printed = log.split_text("Your card?\n").list()
-    var answers = ""
-    for at, line in input.lines() {
-      if line.lower_ascii().words().first() is some("look" | "try" | "hint" | "tryhint") {
-        answers.add("> {line.trim()}\n{printed[at + 1]}")
-      }
-    }
-
-    expect run.exit_code == 0
-    expect answers == "{expected}\n"
-  })
-}
+import ./sessions { expect_answers, with_game }
 
 test "asking at the first lead, before and between hints" with scenarios {
   expect_answers(
@@ -540,7 +521,7 @@ test "the help ends with look and try, at the start and on request" with scenari
     try hint shows what an old hand's card would do.
     """
 
-  scenarios.run(main.main, autostart: false, () => {
+  with_game(() => {
     log = run_command("--seed 54 --deals 1 --level easy", input: "2\ntry\nhelp\nquit\n").stdout
 
     expect log.contains("{ending}\n\n=== Deal 1") and log.contains("{ending}\nYour card?\n")

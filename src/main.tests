@@ -6,18 +6,7 @@ import ./deal { Deal }
 import ./helpers { random_choice, sure_cards }
 import ./opponent { Samples, choose_bid, choose_card }
 import ./score { Bid, Bids }
-
-fn with_game(scene: fn()) { scenarios.run(main, autostart: false, scene) }
-
-// Input that finishes any game, by offering a bid and every card until one is accepted.
-fn blind_player(bid: Int, deal_count: Int) -> Text {
-  var offers = "{bid}\n"
-  for rank in [5, 9, 1, 7, 3, 8, 2, 6, 4] {
-    for suit in ["t", "b", "s", "c"] { offers.add("{suit}{rank}\n") }
-  }
-
-  offers.repeat(10 * deal_count)
-}
+import ./sessions { answers_in, blind_player, with_game }
 
 const names: List<Text> = ["You", "Agnes", "Bruno", "Coral"]
 
@@ -528,16 +517,14 @@ test "try hint is a hint's line and a try of its card, and changes nothing else"
   plain = plain_game(seed, 2, samples, tries_hints: true)
   with_game(() => {
     log = run_command("--seed {seed} --deals 2 --level {level}", input: plain.input).stdout
-    printed = log.replace("How many tricks will you take?\n", "Your card?\n")
-      .split_text("Your card?\n")
-      .list()
+    printed = answers_in(log)
 
     expect moves_in(log) == plain.moves
     for at, line in plain.input.lines() {
       if line != "try hint" { continue }
       card = plain.input.lines()[at + 1].trim_prefix("try ")
-      expect printed[at + 2].starts_with("{card} has strength ")
-      expect printed[at + 1] == "An old hand would play {card}.\n{printed[at + 2]}"
+      expect printed[at + 1].starts_with("{card} has strength ")
+      expect printed[at] == "An old hand would play {card}.\n{printed[at + 1]}"
     }
   })
 }
