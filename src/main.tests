@@ -1,14 +1,7 @@
 // These tests run the real main on a simulated machine.
-import random { Rng }
 import server/scenarios { CommandResult, run_command }
-import ./cards { Seat }
-import ./deal { Deal }
-import ./helpers { random_choice, sure_cards }
-import ./opponent { Samples, choose_bid, choose_card }
-import ./score { Bid, Bids }
-import ./sessions { answers_in, blind_player, with_game }
-
-const names: List<Text> = ["You", "Agnes", "Bruno", "Coral"]
+import ./plain_game { plain_game }
+import ./sessions { asking_first, blind_player, names, with_game }
 
 fn number(word: Str) -> Int {
   word.trim_suffix(".").to_int() else panic("that isn't a number")
@@ -342,155 +335,6 @@ test "whole games keep to the rules" with scenarios {
   })
 }
 
-// A plain version of the game, which says what each opponent and each hint must come up with from
-// one seat's view, the bids made and the level. The player bids and plays at random, and `input` is
-// what they type. The referee can't judge this, since any legal move looks right to it.
-type PlainGame {
-  samples: Samples,
-  asks_hints: Bool,
-  tries_hints: Bool,
-  thinker: Rng,
-  adviser: Rng,
-  whim: Rng,
-  input: Text = "",
-  moves: List<Text> = [],
-}
-
-fn PlainGame.bid(edit self, dealt: Deal, seat: Seat, so_far: [Bid?; 4]) -> Bid {
-  if seat != 0 {
-    return choose_bid(dealt.view(seat), so_far, @samples, edit @thinker)
-  }
-
-  if @asks_hints {
-    @input.add("hint\n")
-    @moves.push("hint {choose_bid(dealt.view(0), so_far, 200, edit @adviser)}")
-  }
-
-  bid = @whim.below(10)
-  @input.add("{bid}\n")
-  bid
-}
-
-fn PlainGame.card(edit self, dealt: Deal, bids: Bids) -> cards.Card {
-  seat = dealt.board.turn
-  if seat != 0 {
-    return choose_card(dealt.view(seat), bids, @samples, edit @thinker)
-  }
-
-  if @asks_hints {
-    @input.add("hint\n")
-    @moves.push("hint {plain_hint(dealt, bids, edit @adviser)}")
-  }
-
-  if @tries_hints { @mix_hints(dealt, bids) }
-
-  card = random_choice(dealt, edit @whim)
-  @input.add("{card}\n")
-  card
-}
-
-// Where two sure cards could replace the guess, either would do. Like the game, this takes the
-// first that was dealt.
-fn plain_hint(dealt: Deal, bids: Bids, edit adviser: Rng) -> cards.Card {
-  guess = choose_card(dealt.view(0), bids, 200, edit adviser)
-  if dealt.board.trick() + 1 < 7 { return guess }
-  sure = sure_cards(dealt, bids[0])
-  if sure.has(guess) { guess } else { sure.first() else guess }
-}
-
-// Types three of hint and try hint, at random. Each try hint is followed by a try of its card.
-fn PlainGame.mix_hints(edit self, dealt: Deal, bids: Bids) {
-  var named = List<cards.Card>()
-  for _ in 0..3 {
-    var drawn = @adviser
-    next = plain_hint(dealt, bids, edit drawn)
-    if @whim.below(3) == 0 {
-      @adviser = drawn
-      named.push(next)
-      @input.add("hint\n")
-      @moves.push("hint {next}")
-    } else {
-      card = named.last() else next
-      @input.add("try hint\ntry {card}\n")
-      @moves.push("hint {card}")
-    }
-  }
-}
-
-fn plain_game(
-  seed: Int,
-  deal_count: Int,
-  samples: Samples,
-  asks_hints: Bool = false,
-  tries_hints: Bool = false,
-) -> PlainGame {
-  var shuffler = random.stream(seed, 0)
-  var plain = PlainGame {
-    samples,
-    asks_hints,
-    tries_hints,
-    thinker: random.stream(seed, 1),
-    adviser: random.stream(seed, 2),
-    whim: random.stream(seed, 3),
-  }
-
-  for index in 0..deal_count {
-    var dealt = Deal.shuffled(index % 4, edit shuffler), so_far: [Bid?; 4] = [none; 4]
-    var bids: Bids = [0; 4]
-    for step in 0..4 {
-      seat = (index + step) % 4
-      bids[seat] = plain.bid(dealt, seat, so_far)
-      so_far[seat] = bids[seat]
-      plain.moves.push("{names[seat]} {bids[seat]}")
-    }
-
-    for _ in 0..36 {
-      card = plain.card(dealt, bids)
-      plain.moves.push("{names[dealt.board.turn]} {card}")
-      dealt.play(card)
-    }
-  }
-
-  plain
-}
-
-fn moves_in(log: Str) -> List<Text> {
-  log.lines().filter_map(line => match line.trim_suffix(".").words().list() {
-    [name, "bid" | "bids", bid] => "{name} {bid}"
-    [name, suit, rank, _, _, _, "=", ..] => "{name} {suit} {rank}"
-    ["An", "old", "hand", "would", "bid", bid] => "hint {bid}"
-    ["An", "old", "hand", "would", "play", suit, rank] => "hint {suit} {rank}"
-    else => none
-  })
-}
-
-fn expect_same_moves(arguments: Str, plain: PlainGame) {
-  with_game(() => {
-    expect moves_in(run_command(arguments, input: plain.input).stdout) == plain.moves
-  })
-}
-
-test "each opponent moves by its own hand, the bids made and the level" with scenarios {
-  (level, samples) = each(("easy", 1), ("medium", 8))
-  seed = each(0..3)
-
-  expect_same_moves("--seed {seed} --level {level}", plain_game(seed, 4, samples))
-}
-
-test "opponents are hard unless a level is given" with scenarios {
-  expect_same_moves("--seed 1 --deals 1", plain_game(1, 1, 200))
-}
-
-test "a hint is a sure card, or what a hard opponent would do with the player's view"
-    with scenarios {
-  expect_same_moves("--seed 2 --deals 2 --level easy", plain_game(2, 2, 1, asks_hints: true))
-}
-
-// The same answers, with these lines typed before each bid and card.
-fn asking_first(lines: Str, input: Str) -> Text {
-  input.lines().map(line => "{lines}{line}\n").join("")
-}
-
 test "what the player is told on asking is true, in whole games" with scenarios {
   seed = each(0..10)
   input = asking_first("look\ntry\n", plain_game(seed, 4, 1).input)
@@ -502,30 +346,6 @@ test "what the player is told on asking is true, in whole games" with scenarios 
 
     expect referee.scores_seen == 16
     expect referee.looks_seen == 9 and referee.trials_judged == 9  // In the last deal.
-  })
-}
-
-test "asking changes no bid, play or hint" with scenarios {
-  plain = plain_game(4, 2, 8, asks_hints: true)
-  input = asking_first("look\ntry\ntry b5\ntry 9\n", plain.input)
-
-  expect_same_moves("--seed 4 --deals 2 --level medium", PlainGame { ..plain, input })
-}
-
-test "try hint is a hint's line and a try of its card, and changes nothing else" with scenarios {
-  (seed, level, samples) = each((5, "easy", 1), (6, "medium", 8))
-  plain = plain_game(seed, 2, samples, tries_hints: true)
-  with_game(() => {
-    log = run_command("--seed {seed} --deals 2 --level {level}", input: plain.input).stdout
-    printed = answers_in(log)
-
-    expect moves_in(log) == plain.moves
-    for at, line in plain.input.lines() {
-      if line != "try hint" { continue }
-      card = plain.input.lines()[at + 1].trim_prefix("try ")
-      expect printed[at + 1].starts_with("{card} has strength ")
-      expect printed[at] == "An old hand would play {card}.\n{printed[at + 1]}"
-    }
   })
 }
 

@@ -2,6 +2,8 @@
 import server/scenarios { run_command }
 import ./main
 
+pub const names: List<Text> = ["You", "Agnes", "Bruno", "Coral"]
+
 pub fn with_game(scene: fn()) { scenarios.run(main.main, autostart: false, scene) }
 
 // Input that finishes any game, by offering a bid and every card until one is accepted.
@@ -12,6 +14,11 @@ pub fn blind_player(bid: Int, deal_count: Int) -> Text {
   }
 
   offers.repeat(10 * deal_count)
+}
+
+// The same answers, with these lines typed before each bid and card.
+pub fn asking_first(lines: Str, input: Str) -> Text {
+  input.lines().map(line => "{lines}{line}\n").join("")
 }
 
 // The answer to each line that was typed, which is all that's printed before the next question.
