@@ -2,7 +2,7 @@
 // ask for hints in random positions.
 import server/scenarios { run_command }
 import ./helpers { after_playing, choices, random_position, sure_cards }
-import ./sessions { expect_answers, with_game }
+import ./sessions { answers_in, expect_answers, with_game }
 
 test "asking at the first lead, before and between hints" with scenarios {
   expect_answers(
@@ -511,6 +511,67 @@ test "a guess that makes sure of the bid stays, though another card would too" w
       An old hand would play Copper 3.
       """,
   )
+}
+
+test "where two cards are sure and the guess isn't, a hint names the one dealt first"
+    with scenarios {
+  expect_answers(
+    "--seed 73 --deals 1 --level easy",
+    "hint\n1\nhint\n9s\nhint\ns2\nhint\n1\nhint\n3 Copper\nhint\n2\nhint\n COPPER 1 \n"
+      + "hint\n2 Tin\nhint\n1t\nhint\n9\n",
+    """
+      > hint
+      An old hand would bid 1.
+      > hint
+      An old hand would play Silver 9.
+      > hint
+      An old hand would play Silver 2.
+      > hint
+      An old hand would play Brass 1.
+      > hint
+      An old hand would play Copper 3.
+      > hint
+      An old hand would play Copper 2.
+      > hint
+      An old hand would play Copper 1.
+      > hint
+      An old hand would play Tin 2.
+      > hint
+      An old hand would play Tin 1.
+      > hint
+      An old hand would play Copper 9.
+      """,
+  )
+}
+
+test "a bid is asked for until it's a number from 0 to 9" with scenarios {
+  with_game(() => {
+    run = run_command("--seed -7 --deals 1 --level easy", input: "10\n-1\ntwo\n\n?\n 9 \n Q \n")
+    answers = answers_in(run.stdout)
+
+    expect run.exit_code == 0 and run.stdout.starts_with("TRICKS ON THE SWELL (seed -7)\n")
+    expect answers[..4].all(answer => answer == "Type a number from 0 to 9, or help.\n")
+    expect answers[4].starts_with("Bid how many")
+    expect answers[5].starts_with("You bid 9.\nAgnes bids 0.\nBruno bids 4.\nCoral bids 4.\n")
+    expect answers[6..] == ["You leave the table, and the bells fall quiet.\n"]
+  })
+}
+
+test "a card's shortcuts work where they're clear, even on a last line with no end" with scenarios {
+  with_game(() => {
+    run = run_command("--seed 22 --deals 1 --level easy", input: "2\n\nb1\n4 COPPER\nb7\n\n8")
+
+    expect run.exit_code == 0
+    expect answers_in(run.stdout)[1..].map(answer => "{answer.lines()[0]}") == [
+      "Type one of b7 c1 c4 s3 s6 s8 t2 t4 t8, or help.",
+      "You don't hold Brass 1.",
+      "  You     Copper 4  4 + 0 = 4   ####            wave +2 to Agnes",
+      "You have Tin, so you must follow suit.",
+      "Type one of t2 t4 t8, or help.",
+      "  You     Tin 8     8 + 0 = 8   ########        wave +3 to Agnes",
+      "You leave the table, and the bells fall quiet.",
+    ]
+  })
 }
 
 test "the help ends with look and try, at the start and on request" with scenarios {

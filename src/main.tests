@@ -90,3 +90,12 @@ test "a bad option is refused" with scenarios {
     expect run_command(arguments) is CommandResult { exit_code: 2, stdout: "", .. }
   })
 }
+
+test "a bad option is named in the complaint" with scenarios {
+  (arguments, option) = each(("--deals 0", "--deals"), ("--seed 1 --level expert", "--level"))
+  with_game(() => {
+    run = run_command(arguments)
+
+    expect run.exit_code == 2 and run.stdout == "" and run.stderr.contains(option)
+  })
+}

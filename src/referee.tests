@@ -321,12 +321,17 @@ fn Referee.see_seat_line(edit self, seat: Int, line: Str) {
   }
 }
 
+fn referee_after(log: Str) -> Referee {
+  var referee = Referee {}
+  for line in log.lines() { referee.see_line(line) }
+  referee
+}
+
 test "whole games keep to the rules" with scenarios {
   seed = each(0..10)
   with_game(() => {
     run = run_command("--seed {seed} --deals 5 --level medium", input: blind_player(seed, 5))
-    var referee = Referee {}
-    for line in run.stdout.lines() { referee.see_line(line) }
+    referee = referee_after(run.stdout)
 
     expect run.exit_code == 0 and run.stderr == ""
     expect referee.scores_seen == 20
@@ -339,12 +344,55 @@ test "what the player is told on asking is true, in whole games" with scenarios 
   seed = each(0..10)
   input = asking_first("look\ntry\n", plain_game(seed, 4, 1).input)
   with_game(() => {
-    var referee = Referee {}
-    for line in run_command("--seed {seed} --level easy", input: input).stdout.lines() {
-      referee.see_line(line)
-    }
+    referee = referee_after(run_command("--seed {seed} --level easy", input: input).stdout)
 
     expect referee.scores_seen == 16
     expect referee.looks_seen == 9 and referee.trials_judged == 9  // In the last deal.
   })
+}
+
+// The game keeps to the rules, and its log ends with these lines.
+fn expect_ending(arguments: Str, input: Str, ending: Str) {
+  with_game(() => {
+    run = run_command(arguments, input: input)
+
+    expect run.exit_code == 0 and run.stdout.ends_with("\n{ending}\n")
+    expect ending.ends_with("\n{referee_after(run.stdout).last_line()}")
+  })
+}
+
+test "a win can be shared, and below zero" with scenarios {
+  expect_ending(
+    "--seed 56 --deals 1 --level easy",
+    "8\nb8\n1t\nt4\n7b\nb6\n9\n SILVER 7 \nb9\n1 Copper\nb3\n BRASS 2 \nc2\n SILVER 9 \n"
+      + "c8\n4 Copper\nc2\n4\n",
+    """
+        Scores    bid   took points  total
+        You         8      3    -10    -10
+        Agnes       5      4     -2     -2
+        Bruno       1      2     -2     -2
+        Coral       1      0     -2     -2
+
+      Agnes and Bruno and Coral share the win with -2 points.
+      """,
+  )
+}
+
+test "a fifth deal comes back to the first leader, and adds to the totals" with scenarios {
+  expect_ending(
+    "--seed 3 --deals 5 --level medium",
+    "2\n BRASS 9 \n8\n1\n BRASS 5 \n4b\n4\n5 Tin\n\n2\n2\nt6\n9\nb2\n5 Copper\n8s\n5\n"
+      + " BRASS 4 \n SILVER 4 \n\n2\n9 Tin\n8 Brass\n5 Brass\n BRASS 1 \n TIN 1 \n\n BRASS 3 \n"
+      + "3\n2 Brass\n3\nb9\ns8\n BRASS 4 \n1\nc3\n5c\nc6\n7t\n8 Tin\n2\n9\n1 Brass\n1 Copper\n"
+      + "2 Brass\n3\n4 Copper\n BRASS 5 \n5c\nc7\n",
+    """
+        Scores    bid   took points  total
+        You         2      0     -4     20
+        Agnes       2      3     -2     18
+        Bruno       1      1    +10     22
+        Coral       2      5     -6     40
+
+      Coral wins with 40 points.
+      """,
+  )
 }
