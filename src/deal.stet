@@ -171,6 +171,11 @@ pub fn refusal(hand: [Card], led: Suit?, card: Card) -> Refusal? {
   if card.suit != suit and hand.any(held => held.suit == suit) { :must_follow(suit) } else { none }
 }
 
+// The seat's card wouldn't be refused, if it were played now.
+pub spec fn is_accepted(view: View, card: Card) -> Bool {
+  refusal(view.hand, view.board.suit_led(), card) is none
+}
+
 pub fn legal_cards(hand: [Card], led: Suit?) -> List<Card> {
   claim every card: Card { result.has(card) == (refusal(hand, led, card) is none) }
   claim result.is_empty() == hand.is_empty()

@@ -2,7 +2,7 @@
 import io
 import random { Rng }
 import ./cards { Card, Seat, hand_size, seat_after, seat_count }
-import ./deal { Deal, View }
+import ./deal { Deal, View, is_accepted }
 import ./hint { choose_hint }
 import ./opponent { Level }
 import ./reply { Mistake, Query }
@@ -65,10 +65,6 @@ spec fn samples_for(seat: Seat, level: Level) -> Int {
 
 spec fn is_view_of(view: View, dealt: Deal, seat: Seat) -> Bool {
   view.seat == seat and view.hand == dealt.hands[seat] and identical(view.board, dealt.board)
-}
-
-spec fn may_play(view: View, card: Card) -> Bool {
-  deal.refusal(view.hand, view.board.suit_led(), card) is none
 }
 
 // Bidding starts with the leader and goes around the table.
@@ -190,7 +186,7 @@ fn Game.ask_card(edit self, view: View, bids: Bids) -> Card {
   // The question is never asked again after a legal card was named.
   claim before Game.ask(_, _) {
     every Game.ask(_, _) returned line {
-      if Card.parse(line) is some(named) { not may_play(view, named) }
+      if Card.parse(line) is some(named) { not is_accepted(view, named) }
     }
   }
 
@@ -199,7 +195,7 @@ fn Game.ask_card(edit self, view: View, bids: Bids) -> Card {
 
   // The answer is a legal card, and if the last line named a card, it's that one.
   claim if succeeds {
-    may_play(view, result)
+    is_accepted(view, result)
       and last Game.ask returned line
       and (Card.parse(line) is none or Card.parse(line) == result)
   }
@@ -221,7 +217,7 @@ fn Game.ask_card(edit self, view: View, bids: Bids) -> Card {
   claim identical(@shuffler, old @shuffler) and identical(@thinker, old @thinker)
   claim if draw_hint never called { identical(@adviser, old @adviser) }
 
-  print_lines(report.choices(view))
+  print_lines(report.card_prompt(view))
   var hinted: Card? = none  // The card that this turn's latest hint named.
   loop {
     line = @ask("Your card?")
@@ -261,16 +257,18 @@ fn next_hint(view: View, bids: Bids, adviser: Rng) -> Card {
 }
 
 fn answer(query: Query, view: View, bids: Bids, hinted: Card?, adviser: Rng) -> List<Text> {
-  proved require if hinted is some(card) { may_play(view, card) }
+  proved require if hinted is some(card) { is_accepted(view, card) }
 
   // A try hint tells of the hinted card, or else of the next hint's, and that card may be played.
   claim if query is :try_hint {
     card = hinted else next_hint(view, bids, adviser)
-    may_play(view, card) and result == [report.hint(card)] + report.try_card(view, card)
+    is_accepted(view, card) and result == [report.hint(card)] + report.try_card(view, card)
   }
 
   // A try of a legal card by its name gives those same lines, without the hint's.
-  claim if query is :try_card(named) and Card.parse(named) is some(card) and may_play(view, card) {
+  claim if query is :try_card(named)
+      and Card.parse(named) is some(card)
+      and is_accepted(view, card) {
     result == report.try_card(view, card)
   }
 
@@ -298,7 +296,7 @@ pub proof fn answer_hides_other_hands(
   adviser: Rng,
 ) {
   require identical(one.board, other.board) and one.hands[player] == other.hands[player]
-  require if hinted is some(card) { may_play(one.view(player), card) }
+  require if hinted is some(card) { is_accepted(one.view(player), card) }
   claim answer(query, one.view(player), bids, hinted, adviser)
     == answer(query, other.view(player), bids, hinted, adviser)
 }

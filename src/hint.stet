@@ -14,7 +14,7 @@ const searched_tricks = 3
 
 pub fn choose_hint(view: View, bids: Bids, edit adviser: Rng) -> Card {
   require view.seat == view.board.turn and not view.hand.is_empty()
-  claim deal.refusal(view.hand, view.board.suit_led(), result) is none
+  claim deal.is_accepted(view, result)
   claim keeps_sure_bid(view, bids[view.seat], result)
 
   // The guess only gives way to a sure card, in the last three tricks, and if it isn't one itself.

@@ -91,7 +91,7 @@ fn room_at_start(view: View) -> Room {
   room
 }
 
-fn may_hold(view: View, room: Room, seat: Seat, card: Card) -> Bool {
+fn may_be_given(view: View, room: Room, seat: Seat, card: Card) -> Bool {
   seat != view.seat and room[seat] > 0 and not view.board.has_shown_lack(seat, card.suit)
 }
 
@@ -115,7 +115,7 @@ fn choose_holder(
     invariant are_right(counts, view, unseen)
     invariant 0 <= ticket < ways(view, unseen, room) - ways_before(view, unseen, room, seat)
 
-    if not may_hold(view, room, seat, card) { continue }
+    if not may_be_given(view, room, seat, card) { continue }
     ticket -= count_ways(view, unseen, after_giving(room, seat), edit counts)
     if ticket < 0 { return seat }
   }
@@ -138,7 +138,7 @@ fn count_ways(view: View, unseen: [Card], room: Room, edit counts: Counts) -> In
   for seat in 0..seat_count {
     invariant are_right(counts, view, unseen) and count == ways_before(view, unseen, room, seat)
 
-    if may_hold(view, room, seat, card) {
+    if may_be_given(view, room, seat, card) {
       count += count_ways(view, unseen, after_giving(room, seat), edit counts)
     }
   }

@@ -38,7 +38,7 @@ pub fn choose_card(view: View, bids: Bids, samples: Samples, edit rng: Rng) -> C
   require view.seat == view.board.turn and not view.hand.is_empty()
 
   // An opponent only chooses a card that it holds and may play.
-  claim deal.refusal(view.hand, view.board.suit_led(), result) is none
+  claim deal.is_accepted(view, result)
   claim before imagine_deals(seen, count, _) { identical(seen, view) and count == samples }
 
   legal = legal_cards(view.hand, view.board.suit_led())

@@ -104,7 +104,7 @@ fn legal_in_order(view: View) -> List<Card> {
 }
 
 // What the player needs to know to choose a card.
-pub fn choices(view: View) -> List<Text> {
+pub fn card_prompt(view: View) -> List<Text> {
   position = view.board
   trick = position.open_trick()
   legal = legal_in_order(view)

@@ -2,8 +2,8 @@ import ./helpers { board_after, deal_around }
 
 fn result_of(codes: Str) -> Text { trick_result(board_after(0, codes).plays) }
 
-fn choices_after(leader: Seat, played: Str, codes: Str) -> List<Text> {
-  choices(deal_around(board_after(leader, played), player, helpers.hand(codes)).view(player))
+fn prompt_after(leader: Seat, played: Str, codes: Str) -> List<Text> {
+  card_prompt(deal_around(board_after(leader, played), player, helpers.hand(codes)).view(player))
 }
 
 expect hand(helpers.hand("t4 b9 t1 b2")) == "Your hand: Brass 2 9 | Tin 1 4"
@@ -46,13 +46,13 @@ test "a winner isn't said to have passed a card that it only tied with" {
 }
 
 test "the player's choices come with their strengths" {
-  expect choices_after(0, "", "t1 b2 c1 c2 c3 s4 s5 s6 s7")[1..] == [
+  expect prompt_after(0, "", "t1 b2 c1 c2 c3 s4 s5 s6 s7")[1..] == [
     "The swell at your seat is 0, and you lead.",
     "Strengths: b2=2, c1=1, c2=2, c3=3, s4=4, s5=5, s6=6, s7=7, t1=1",
   ]
-  expect choices_after(3, "b8", "b6 t9 b5 c1 c2 c3 s1 s2 s3")[1..]
+  expect prompt_after(3, "b8", "b6 t9 b5 c1 c2 c3 s1 s2 s3")[1..]
     == ["The swell at your seat is +3, and 8 is to beat.", "Strengths: b5=8, b6=9 (ahead)"]
-  expect choices_after(3, "b8", "t9 t1 t2 c1 c2 c3 s1 s2 s3")[1..]
+  expect prompt_after(3, "b8", "t9 t1 t2 c1 c2 c3 s1 s2 s3")[1..]
     == ["You have no Brass, so play any card. Only its wave counts."]
 }
 
