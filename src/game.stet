@@ -3,7 +3,7 @@ import io
 import random { Rng }
 import ./cards { Card, Seat, hand_size, seat_after, seat_count }
 import ./deal { Deal, View, is_accepted }
-import ./hint { choose_hint }
+import ./hint
 import ./opponent { Level }
 import ./reply { Mistake, Query }
 import ./report { does, player }
@@ -44,7 +44,7 @@ pub fn play(seed: Int, deal_count: DealCount, level: Level) {
     var dealt = Deal.shuffled(leader, edit game.shuffler)
     bids = game.take_bids(dealt)
     while not dealt.board.is_over() {
-      // The second claim's proof is unsteady without this.
+      // Without this, the proof of what opponent.choose_card is given is unsteady.
       invariant game.level == level and last Game.take_bids returned made and bids == made
 
       game.play_trick(edit dealt, bids)
@@ -113,7 +113,7 @@ fn Game.take_bids(edit self, dealt: Deal) -> Bids {
 }
 
 fn Game.play_trick(edit self, edit dealt: Deal, bids: Bids) {
-  // This is a step toward play's claim, whose proof is slow without it.
+  // This repeats part of play's claim on opponent.choose_card, whose proof is slow without it.
   claim before opponent.choose_card(view, known, samples, _) {
     known == bids and samples == samples_for(view.seat, old @level)
   }
@@ -165,7 +165,7 @@ fn Game.ask_bid(edit self, view: View, so_far: [Bid?; seat_count]) -> Bid {
   loop {
     line = @ask("How many tricks will you take?")
     if line == "hint" {
-      bid = opponent.choose_bid(view, so_far, Level.hard.samples, edit @adviser)
+      bid = hint.for_bid(view, so_far, edit @adviser)
       Console.print("An old hand would bid {bid}.")
       continue
     }
@@ -190,50 +190,38 @@ fn Game.ask_card(edit self, view: View, bids: Bids) -> Card {
     }
   }
 
-  // Only leaving, or input that can't be read, ends it without a card.
-  claim if fails { Game.ask failed _ }
-
-  // The answer is a legal card, and if the last line named a card, it's that one.
+  // The answer is a legal card, and if the last line named a card, it's that one. Only leaving, or
+  // input that can't be read, ends it without a card.
   claim if succeeds {
     is_accepted(view, result)
       and last Game.ask returned line
       and (Card.parse(line) is none or Card.parse(line) == result)
+  } else {
+    Game.ask failed _
   }
 
-  // A look or a try is answered from the player's view.
-  claim before answer(_, seen, known, _, _) { identical(seen, view) and known == bids }
-
-  // It's given the card of this turn's latest hint, or else the generator that a hint would use.
-  claim before answer(_, _, _, hinted, adviser) {
-    if Game.ask returned "hint" {
-      last draw_hint returned card and hinted == card
-    } else {
-      hinted is none and identical(adviser, old @adviser)
-    }
+  // A look or a try is answered from the player's view, with the card of this turn's latest hint,
+  // or else the generator that a hint would use.
+  claim before answer(_, seen, known, hinted, adviser) {
+    identical(seen, view)
+      and known == bids
+      and if Game.ask returned "hint" {
+        last hint.for_card returned latest and hinted == latest.card
+      } else {
+        hinted is none and identical(adviser, old @adviser)
+      }
   }
 
   // Only a hint uses up random numbers, and only from its own generator.
-  claim before draw_hint(_, _, _) { last Game.ask returned "hint" }
-  claim identical(@shuffler, old @shuffler) and identical(@thinker, old @thinker)
-  claim if draw_hint never called { identical(@adviser, old @adviser) }
+  claim identical(@shuffler, old @shuffler)
+    and identical(@thinker, old @thinker)
+    and (Game.ask returned "hint" or identical(@adviser, old @adviser))
 
   print_lines(report.card_prompt(view))
   var hinted: Card? = none  // The card that this turn's latest hint named.
   loop {
     line = @ask("Your card?")
-    if line == "hint" {
-      prove Card.parse(line) is none  // The first claim's proof is slow without this.
-      card = draw_hint(view, bids, edit @adviser)
-      hinted = card
-      Console.print(report.hint(card))
-      continue
-    }
-
-    if reply.read_query(line) is some(query) {
-      print_lines(answer(query, view, bids, hinted, @adviser))
-      continue
-    }
-
+    if @advise(line, view, bids, edit hinted) { continue }
     return reply.read_card(line, view.hand, view.board.suit_led()) catch mistake {
       Console.print(mistake.advice)
       continue
@@ -241,27 +229,41 @@ fn Game.ask_card(edit self, view: View, bids: Bids) -> Card {
   }
 }
 
-fn draw_hint(view: View, bids: Bids, edit adviser: Rng) -> Card {
-  claim result == next_hint(view, bids, old adviser)
+// Answers a hint, a look or a try at the player's turn. Returns false for any other line.
+fn Game.advise(edit self, line: Str, view: View, bids: Bids, edit hinted: Card?) -> Bool {
+  proved require if hinted is some(card) { is_accepted(view, card) }
 
-  choose_hint(view, bids, edit adviser)
+  // A card's name is never taken for one of those.
+  claim if result { Card.parse(line) is none }
+
+  // A hint is remembered and moves its generator on, and no other line changes either.
+  claim if line == "hint" {
+    given = hint.for_card(view, bids, old @adviser)
+    hinted == given.card and identical(@adviser, given.adviser)
+  } else {
+    hinted == old hinted and identical(@adviser, old @adviser)
+  }
+
+  if line == "hint" {
+    prove Card.parse(line) is none  // Without this, the proof about a card's name is slow.
+    given = hint.for_card(view, bids, @adviser)
+    @adviser = given.adviser
+    hinted = given.card
+    Console.print(report.hint(given.card))
+    return true
+  }
+
+  query = reply.read_query(line) else return false
+  print_lines(answer(query, view, bids, hinted, @adviser))
+  true
 }
 
-// The card that a hint would name now. It draws from a copy, so that later hints stay as they were.
-fn next_hint(view: View, bids: Bids, adviser: Rng) -> Card {
-  claim hint.keeps_sure_bid(view, bids[view.seat], result)
-  claim last choose_hint returned card and result == card
-
-  var spare = adviser
-  choose_hint(view, bids, edit spare)
-}
-
-fn answer(query: Query, view: View, bids: Bids, hinted: Card?, adviser: Rng) -> List<Text> {
+pub fn answer(query: Query, view: View, bids: Bids, hinted: Card?, adviser: Rng) -> List<Text> {
   proved require if hinted is some(card) { is_accepted(view, card) }
 
   // A try hint tells of the hinted card, or else of the next hint's, and that card may be played.
   claim if query is :try_hint {
-    card = hinted else next_hint(view, bids, adviser)
+    card = hinted else hint.for_card(view, bids, adviser).card
     is_accepted(view, card) and result == [report.hint(card)] + report.try_card(view, card)
   }
 
@@ -275,7 +277,7 @@ fn answer(query: Query, view: View, bids: Bids, hinted: Card?, adviser: Rng) -> 
   match query {
     :look => report.look(view, bids)
     :try_all => report.try_all(view)
-    :try_hint => report.try_hint(view, hinted else next_hint(view, bids, adviser))
+    :try_hint => report.try_hint(view, hinted else hint.for_card(view, bids, adviser).card)
     :try_card(named) => {
       card = reply.read_card(named, view.hand, view.board.suit_led()) catch mistake {
         return [mistake.advice]
@@ -299,13 +301,6 @@ pub proof fn answer_hides_other_hands(
   require if hinted is some(card) { is_accepted(one.view(player), card) }
   claim answer(query, one.view(player), bids, hinted, adviser)
     == answer(query, other.view(player), bids, hinted, adviser)
-}
-
-// And so is a hint.
-pub proof fn hint_hides_other_hands(one: Deal, other: Deal, bids: Bids, adviser: Rng) {
-  require identical(one.board, other.board) and one.hands[player] == other.hands[player]
-  require one.board.turn == player and not one.board.is_over()
-  claim next_hint(one.view(player), bids, adviser) == next_hint(other.view(player), bids, adviser)
 }
 
 // Returns the player's answer, after dealing with the commands that work at any question.

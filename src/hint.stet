@@ -1,36 +1,60 @@
-// Which card a hint names. It's a hard opponent's guess, which plays for a lead over the other
-// three, except that in the last tricks it never gives up a bid that the player can make sure of.
+// The hints for a bid and for a card. Each is a hard opponent's guess, except that in the last
+// tricks a hint never gives up a bid that the player can make sure of.
 part proofs/hint
 
 import random { Rng }
-import ./cards { Card, Seat, Suit, hand_size }
+import ./cards { Card, Seat, Suit, hand_size, seat_count }
 import ./deal { Deal, View, could_come_next, seen_copies }
 import ./endings { Knowledge }
 import ./opponent { Level }
 import ./score { Bid, Bids }
 
+// The level that a hint guesses at, whatever the opponents' is.
+const guess_level = Level.hard
+
 // How many of a deal's last tricks are searched for a sure bid.
 const searched_tricks = 3
 
-pub fn choose_hint(view: View, bids: Bids, edit adviser: Rng) -> Card {
+pub fn for_bid(view: View, so_far: [Bid?; seat_count], edit adviser: Rng) -> Bid {
+  opponent.choose_bid(view, so_far, guess_level.samples, edit adviser)
+}
+
+// A hint's card, and the generator that it leaves for the next hint. `hint` keeps that generator,
+// and `try hint` drops it, so that it doesn't use up a hint.
+pub data Hint { card: Card, adviser: Rng }
+
+pub fn for_card(view: View, bids: Bids, take adviser: Rng) -> Hint {
   require view.seat == view.board.turn and not view.hand.is_empty()
-  claim deal.is_accepted(view, result)
-  claim keeps_sure_bid(view, bids[view.seat], result)
+  claim deal.is_accepted(view, result.card)
+  claim keeps_sure_bid(view, bids[view.seat], result.card)
 
   // The guess only gives way to a sure card, in the last three tricks, and if it isn't one itself.
   claim last opponent.choose_card returned guessed
-    and if result != guessed {
+    and if result.card != guessed {
       is_late(view)
-        and makes_sure(view, result, bids[view.seat])
+        and makes_sure(view, result.card, bids[view.seat])
         and not makes_sure(view, guessed, bids[view.seat])
     }
 
   // The guess is made even if it won't be used, so that later hints get the same random numbers.
-  guess = opponent.choose_card(view, bids, Level.hard.samples, edit adviser)
-  if view.board.trick() < hand_size - searched_tricks { return guess }
-  (known, bid) = (Knowledge.of(view), bids[view.seat])
-  if is_sure_after(known, guess, bid) { return guess }
-  view.hand.first_where(card => card != guess and is_sure_after(known, card, bid)) else guess
+  guess = opponent.choose_card(view, bids, guess_level.samples, edit adviser)
+  Hint { card: surer_card(view, bids[view.seat], guess) else guess, adviser }
+}
+
+// A hint is the same however the cards that the player can't see really lie.
+pub proof fn hint_hides_other_hands(one: Deal, other: Deal, seat: Seat, bids: Bids, adviser: Rng) {
+  require identical(one.board, other.board) and one.hands[seat] == other.hands[seat]
+  require one.board.turn == seat and not one.board.is_over()
+  claim for_card(one.view(seat), bids, adviser).card
+    == for_card(other.view(seat), bids, adviser).card
+}
+
+// In the last tricks, the first card dealt that makes sure of the bid, unless the guess does.
+fn surer_card(view: View, bid: Bid, guess: Card) -> Card? {
+  if view.board.trick() < hand_size - searched_tricks { return none }
+  known = Knowledge.of(view)
+  if is_sure_after(known, guess, bid) { return none }
+  view.hand.first_where(card => card != guess and is_sure_after(known, card, bid))
 }
 
 // Whether the seat may play this card, and can then make sure of its bid.

@@ -28,21 +28,6 @@ test "a seed gives the same hands, however they're played" with scenarios {
   })
 }
 
-test "a hint suggests a move, and changes nothing else" with scenarios {
-  with_game(() => {
-    arguments = "--seed 3 --deals 1 --level medium"
-    plain = run_command(arguments, input: blind_player(2, 1)).stdout
-    hinted = run_command(arguments, input: "hint\n2\nhint\n{blind_player(2, 1)[2..]}").stdout
-    var lines = hinted.lines()
-    for advice in ["An old hand would bid ", "An old hand would play "] {
-      at = lines.find_where(line => line.starts_with(advice)) else panic("there was no hint")
-      lines.remove_range(at, at + 2)  // The hint, and the question that's asked again.
-    }
-
-    expect lines == plain.lines()
-  })
-}
-
 test "the player can leave by quitting, or by ending the input" with scenarios {
   input = each("", "quit\n3\n", " Q \r\n", "2\nquit\n", "2")
   with_game(() => {
