@@ -5,7 +5,8 @@ import ./cards { Card, Seat, hand_size, seat_after, seat_count }
 import ./deal { Deal, View, is_accepted }
 import ./hint
 import ./opponent { Level }
-import ./reply { Mistake, Query }
+import ./queries { answer }
+import ./reply
 import ./report { does, player }
 import ./score { Bid, Bids }
 
@@ -256,51 +257,6 @@ fn Game.advise(edit self, line: Str, view: View, bids: Bids, edit hinted: Card?)
   query = reply.read_query(line) else return false
   print_lines(answer(query, view, bids, hinted, @adviser))
   true
-}
-
-pub fn answer(query: Query, view: View, bids: Bids, hinted: Card?, adviser: Rng) -> List<Text> {
-  proved require if hinted is some(card) { is_accepted(view, card) }
-
-  // A try hint tells of the hinted card, or else of the next hint's, and that card may be played.
-  claim if query is :try_hint {
-    card = hinted else hint.for_card(view, bids, adviser).card
-    is_accepted(view, card) and result == [report.hint(card)] + report.try_card(view, card)
-  }
-
-  // A try of a legal card by its name gives those same lines, without the hint's.
-  claim if query is :try_card(named)
-      and Card.parse(named) is some(card)
-      and is_accepted(view, card) {
-    result == report.try_card(view, card)
-  }
-
-  match query {
-    :look => report.look(view, bids)
-    :try_all => report.try_all(view)
-    :try_hint => report.try_hint(view, hinted else hint.for_card(view, bids, adviser).card)
-    :try_card(named) => {
-      card = reply.read_card(named, view.hand, view.board.suit_led()) catch mistake {
-        return [mistake.advice]
-      }
-
-      report.try_card(view, card)
-    }
-  }
-}
-
-// An answer is the same however the cards that the player can't see really lie.
-pub proof fn answer_hides_other_hands(
-  query: Query,
-  one: Deal,
-  other: Deal,
-  bids: Bids,
-  hinted: Card?,
-  adviser: Rng,
-) {
-  require identical(one.board, other.board) and one.hands[player] == other.hands[player]
-  require if hinted is some(card) { is_accepted(one.view(player), card) }
-  claim answer(query, one.view(player), bids, hinted, adviser)
-    == answer(query, other.view(player), bids, hinted, adviser)
 }
 
 // Returns the player's answer, after dealing with the commands that work at any question.

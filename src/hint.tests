@@ -1,7 +1,7 @@
 // Which card a hint names, first in games through the real main, and then in random positions.
 import server/scenarios { run_command }
-import ./game { answer }
 import ./helpers { choices, random_position, sure_cards }
+import ./queries { answer }
 import ./report { player }
 import ./sessions { blind_player, expect_answers, with_game }
 

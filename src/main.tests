@@ -1,18 +1,6 @@
-// These tests run the real main on a simulated machine.
+// The command line: options, seeds and exit codes.
 import server/scenarios { CommandResult, run_command }
 import ./sessions { blind_player, with_game }
-
-test "the table can't be read until the bids are in" with scenarios {
-  line = each("look", "  LOOK ", "try", "try b7", " Try  x ", "try hint")
-  question = "How many tricks will you take?\n"
-  with_game(() => {
-    log = run_command("--seed 1 --level easy", input: "{line}\n3\n").stdout
-
-    expect log.contains(
-      "{question}Bid first. Then you can look, or try a card.\n{question}You bid 3."
-    )
-  })
-}
 
 fn opening_hands(log: Str) -> List<Text> {
   log.split_text("===\n").list()[1..].map(deal => "{deal.lines()[0]}")
@@ -35,26 +23,6 @@ test "the player can leave by quitting, or by ending the input" with scenarios {
 
     expect run.exit_code == 0
     expect run.stdout.ends_with("?\nYou leave the table, and the bells fall quiet.\n")
-  })
-}
-
-test "a bad line or a call for help is answered, and the question is asked again" with scenarios {
-  question = "How many tricks will you take?\n"
-  with_game(() => {
-    log = run_command("--seed 1 --level easy", input: concat([[0xff, 0x1b], "\nhelp\n3\n"])).stdout
-
-    expect log.contains("{question}Type a number from 0 to 9, or help.\n{question}Bid how many")
-    expect log.contains("{question}You bid 3.\n")
-  })
-}
-
-test "a bad card gets a reason, and the question is asked again" with scenarios {
-  question = "Your card?\n"
-  with_game(() => {
-    log = run_command("--seed 3 --level easy", input: "2\nb1\n?\n Brass 9 \n").stdout
-
-    expect log.contains("{question}You don't hold Brass 1.\n{question}Bid how many")
-    expect log.contains("{question}  You     Brass 9 ")
   })
 }
 
