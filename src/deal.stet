@@ -126,17 +126,20 @@ pub fn View.after(self, card: Card) -> View {
 
 // The cards that are in the other three hands.
 pub fn View.unseen(self) -> List<Card> {
-  claim every card: Card {
-    result.count(other => other == card) + seen_copies(@board.plays, @hand, card) == 1
-  }
-
-  claim result.size + @hand.size + @board.plays.size == 36
+  claim are_unseen(result, self)
 
   deck = cards.deck()
   unseen =
     deck.filter(card => not @hand.has(card) and not @board.plays.any(play => play.card == card))
   proof makes_up_deck(unseen, @board.plays, @hand, deck)
   unseen
+}
+
+// These are all the cards that are neither on the board nor in the seat's hand, once each.
+pub spec fn are_unseen(unseen: [Card], view: View) -> Bool {
+  unseen.size + view.hand.size + view.board.plays.size == 36 and every card: Card {
+    unseen.count(other => other == card) + seen_copies(view.board.plays, view.hand, card) == 1
+  }
 }
 
 proof fn makes_up_deck(unseen: [Card], plays: [Play], hand: [Card], deck: [Card]) {
@@ -222,11 +225,7 @@ pub fn Deal.play(edit self, card: Card) {
   prove copies(earlier, @hands, card) == 1
   remove_card(edit @hands, seat, card)
   @board.put(card)
-  prove @board.plays == earlier + [@board.plays[earlier.size]]
-  prove every other: Card {
-    @board.plays.count(play => play.card == other)
-      == earlier.count(play => play.card == other) + Int(other == card)
-  }
+  proof one_more_play(old @board, @board, card)
 }
 
 fn remove_card(edit hands: Hands, seat: Seat, card: Card) {

@@ -7,9 +7,9 @@ part proofs/endings, proofs/knowledge
 import ./board { shown_lack }
 import ./cards { Card, Suit, hand_size, seat_after, seat_count }
 import ./deal {
-  Hands, View, allows_next, cards_left, could_come_next, could_lie, may_play, suit_to_follow,
+  Hands, View, allows_next, are_unseen, cards_left, could_come_next, could_lie, may_play,
+  suit_to_follow,
 }
-import ./imagine
 
 // A card for each seat that has yet to play, in the order of play.
 pub type Ending = List<Card>
@@ -47,7 +47,7 @@ pub spec fn is_legal(view: View, hands: Hands, led: Suit, ending: [Card]) -> Boo
 // A view, and what it tells of the other hands. A search keeps these in step from card to card,
 // since working them out each time makes it about six times as slow.
 pub type Knowledge { pub readonly view: View, pub readonly unseen: List<Card>, hidden: Hidden }
-  claim imagine.are_unseen(@unseen, @view) and describes(@hidden, @view, @unseen)
+  claim are_unseen(@unseen, @view) and describes(@hidden, @view, @unseen)
 
 pub fn Knowledge.of(view: View) -> Knowledge {
   claim identical(result.view, view)

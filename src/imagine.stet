@@ -9,7 +9,7 @@ part proofs/imagine
 import random { Rng }
 import ./board { Board, shown_lack }
 import ./cards { Card, Seat, hand_size, seat_count }
-import ./deal { Deal, Hands, View, cards_left, held_copies, honors_lacks }
+import ./deal { Deal, Hands, View, are_unseen, cards_left, could_lie, held_copies, honors_lacks }
 
 // How many of the unseen cards each seat has yet to be given.
 type Room = [Int; seat_count]

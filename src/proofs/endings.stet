@@ -22,7 +22,7 @@ spec fn describes(hidden: Hidden, view: View, unseen: [Card]) -> Bool {
 }
 
 spec fn is_candidate(view: View, unseen: [Card], ending: [Card]) -> Bool {
-  imagine.are_unseen(unseen, view)
+  are_unseen(unseen, view)
     and view.seat == view.board.turn
     and view.board.plays.size < 36
     and ending.size == 3 - view.board.plays.size % 4
@@ -328,7 +328,7 @@ proof fn played_is_allowed(
 // The ways for the cards to lie are the ways to share out the unseen ones.
 proof fn lies_are_sharings(view: View, unseen: [Card], hidden: Hidden, hands: Hands) {
   require describes(hidden, view, unseen)
-    and imagine.are_unseen(unseen, view)
+    and are_unseen(unseen, view)
     and hands[view.seat] == view.hand
   claim could_lie(view, hands) == is_sharing(
     hidden,
@@ -413,7 +413,7 @@ proof fn sharing_is_possible(
 
 proof fn has_room(view: View, unseen: [Card], hidden: Hidden) {
   require describes(hidden, view, unseen)
-    and imagine.are_unseen(unseen, view)
+    and are_unseen(unseen, view)
     and view.seat == view.board.turn
     and view.board.plays.size < 36
   claim has_room_for(hidden, unseen)
@@ -457,7 +457,7 @@ proof fn allowed_is_possible(
 }
 
 proof fn possible_is_candidate(view: View, unseen: [Card], led: Suit, ending: [Card]) {
-  require imagine.are_unseen(unseen, view) and is_possible(view, led, ending)
+  require are_unseen(unseen, view) and is_possible(view, led, ending)
   claim every card in ending { unseen.has(card) }
 
   prove every hands: Hands {

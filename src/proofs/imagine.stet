@@ -2,12 +2,6 @@
 // count of ways starts above 0, and each card goes to a seat that leaves it above 0.
 part of imagine
 
-pub spec fn are_unseen(unseen: [Card], view: View) -> Bool {
-  unseen.size + view.hand.size + view.board.plays.size == 36 and every card: Card {
-    unseen.count(other => other == card) + deal.seen_copies(view.board.plays, view.hand, card) == 1
-  }
-}
-
 spec fn places(room: Room) -> Int { room[0] + room[1] + room[2] + room[3] }
 
 spec fn one_less(room: Room, seat: Seat) -> Room {
@@ -101,9 +95,7 @@ proof fn there_is_a_way(view: View, unseen: [Card], room: Room) {
   claim ways(view, unseen, room) > 0
 
   prove every hands: Hands {
-    if deal.could_be_dealt(view.board.plays, hands) and hands[view.seat] == view.hand {
-      ways(view, unseen, room) > 0
-    }
+    if could_lie(view, hands) { ways(view, unseen, room) > 0 }
   } by {
     prove every card in unseen {
       held_copies(hands, card) == 1 and not hands[view.seat].has(card)

@@ -17,7 +17,7 @@ spec fn is_rest_after(rest: Hidden, hidden: Hidden, at: Int, card: Card, led: Su
 
 // It's the turn of the hidden hand at this position.
 spec fn is_turn_of(view: View, unseen: [Card], hidden: Hidden, at: Int) -> Bool {
-  imagine.are_unseen(unseen, view)
+  are_unseen(unseen, view)
     and describes(hidden, view, unseen)
     and view.board.plays.size < 36
     and 0 <= at < 3
@@ -171,12 +171,12 @@ proof fn own_card_tells_nothing(
   card: Card,
   next: View,
 ) {
-  require imagine.are_unseen(unseen, view) and describes(hidden, view, unseen)
+  require are_unseen(unseen, view) and describes(hidden, view, unseen)
   require view.board.turn == view.seat and view.hand.has(card)
   require next.seat == view.seat
     and deal.is_after(next.board, view.board, card)
     and next.hand == view.hand.filter(other => other != card)
-  claim imagine.are_unseen(unseen, next) and describes(hidden, next, unseen)
+  claim are_unseen(unseen, next) and describes(hidden, next, unseen)
 
   deal.one_more_play(view.board, next.board, card)
   prove view.hand.count(held => held == card) == 1
@@ -196,7 +196,7 @@ proof fn describes_the_rest(
   require next.seat == view.seat
     and deal.is_after(next.board, view.board, card)
     and next.hand == view.hand
-  claim imagine.are_unseen(unseen.filter(other => other != card), next)
+  claim are_unseen(unseen.filter(other => other != card), next)
   claim describes(rest, next, unseen.filter(other => other != card))
 
   deal.one_more_play(view.board, next.board, card)
