@@ -19,17 +19,24 @@ pub fn possible_endings(view: View, led: Suit) -> List<Ending> {
   require view.seat == view.board.turn and not view.board.is_over()
   claim every ending: Ending { result.has(ending) == is_possible(view, led, ending) }
 
-  unseen = view.unseen()
-  hidden = Hidden.of(view, unseen)
+  known = Knowledge.of(view)
   later_seats = seat_count - 1 - view.board.open_trick().size
-  candidates = sequences(unseen, later_seats)
   prove every ending: Ending {
-    if is_possible(view, led, ending) { is_candidate(view, unseen, ending) }
-  } by {
-    possible_is_candidate(view, unseen, led, ending)
+    is_possible(view, led, ending)
+      == (ending.size == later_seats
+        and could_be_played(view, Run { first: 0, led, cards: ending }))
   }
 
-  candidates.filter(ending => hidden.allows(ending, led))
+  prove every ending: Ending {
+    if is_possible(view, led, ending) {
+      every card in ending { known.unseen.has(card) }
+    }
+  } by {
+    plays_only_unseen(known, Run { first: 0, led, cards: ending })
+  }
+
+  sequences(known.unseen, later_seats)
+    .filter(ending => known.allows(Run { first: 0, led, cards: ending }))
 }
 
 pub spec fn is_possible(view: View, led: Suit, ending: [Card]) -> Bool {
@@ -66,20 +73,58 @@ pub fn Knowledge.after(self, card: Card) -> Knowledge? {
   if @view.board.turn == @view.seat {
     if deal.refusal(@view.hand, led, card) is not none { return none }
     view = @view.after(card)
-    proof own_card_tells_nothing(@view, @unseen, @hidden, card, view)
+    proof own_card_tells_nothing(self, card, view)
     return Knowledge { view, unseen: @unseen, hidden: @hidden }
   }
 
-  at = (@view.board.turn + seat_count - 1 - @view.seat) % seat_count
-  proof next_card_is_holdable(@view, @unseen, @hidden, at, card)
-  if not @unseen.has(card) or not @hidden.hands[at].may_hold[Int(card.suit)] { return none }
-  var rest = @hidden
-  rest.see_play(at, card, led else card.suit)
-  proof next_card_leaves_enough(@view, @unseen, @hidden, at, card, rest)
-  if not rest.can_be_shared() { return none }
+  first = (@view.board.turn + seat_count - 1 - @view.seat) % seat_count
+  run = Run { first, led: led else card.suit, cards: [card] }
+  proof next_card_is_a_run(self, card, run)
+  if not @unseen.has(card) { return none }
+  hidden = try @hidden_after(run)
   view = @view.after(card)
-  proof describes_the_rest(@view, @unseen, @hidden, at, card, rest, view)
-  Knowledge { view, unseen: @unseen.filter(other => other != card), hidden: rest }
+  proof describes_the_rest(self, card, run, hidden, view)
+  Knowledge { view, unseen: @unseen.filter(other => other != card), hidden }
+}
+
+// Cards that other seats play one after another, to a lead of this suit. `first` is where they
+// start among the three hidden hands, of which 0 is the one after the seat's own.
+pub data Run { first: Size, led: Suit, cards: [Card] }
+
+// In some deal that fits the view, each of those seats may play its card.
+pub spec fn could_be_played(view: View, run: Run) -> Bool {
+  any hands: Hands { could_lie(view, hands) and may_play_all(view, hands, run) }
+}
+
+pub spec fn may_play_all(view: View, hands: Hands, run: Run) -> Bool {
+  every at, card in run.cards {
+    may_play(hands[(view.seat + 1 + run.first + at) % 4], run.led, card)
+  }
+}
+
+// The run is of unseen cards, from hidden hands that each have a card left.
+pub spec fn is_candidate(known: Knowledge, run: Run) -> Bool {
+  run.first + run.cards.size <= 3 and every at, card in run.cards {
+    known.unseen.has(card)
+      and cards_left(known.view.board.plays, (known.view.seat + 1 + run.first + at) % 4) > 0
+  }
+}
+
+pub fn Knowledge.allows(self, run: Run) -> Bool {
+  claim if is_candidate(self, run) { result == could_be_played(@view, run) }
+
+  @hidden_after(run) is not none
+}
+
+// What would be known of the hidden hands after the run, or none if no deal that fits allows it.
+fn Knowledge.hidden_after(self, run: Run) -> Hidden? {
+  require run.first + run.cards.size <= 3
+  claim if is_candidate(self, run) { (result is not none) == could_be_played(@view, run) }
+  claim if result is some(rest) { is_left_after(rest, @hidden, run) }
+
+  rest = @hidden.after(run)
+  proof counting_is_exact(self, run, rest)
+  if @hidden.can_hold(run) and rest.can_be_shared() { rest } else { none }
 }
 
 // Every list of this size that can be made from the choices, with repeats.
@@ -134,57 +179,34 @@ fn Hidden.of(view: View, unseen: [Card]) -> Hidden {
   Hidden { hands: [Outline.of(view, 1), Outline.of(view, 2), Outline.of(view, 3)], stock }
 }
 
-// Whether these unseen cards could be played in turn.
-fn Hidden.allows(self, ending: Ending, led: Suit) -> Bool {
-  claim every view: View, unseen: List<Card> {
-    if describes(self, view, unseen) and is_candidate(view, unseen, ending) {
-      result == is_possible(view, led, ending)
-    }
-  }
-
-  rest = @after(ending, led)
-  allowed = @may_hold(ending) and rest.can_be_shared()
-  prove every view: View, unseen: List<Card> {
-    if describes(self, view, unseen) and is_candidate(view, unseen, ending) {
-      allowed == is_possible(view, led, ending)
-    }
-  } by {
-    if allowed {
-      allowed_is_possible(view, unseen, self, led, ending, rest)
-    } else {
-      possible_is_allowed(view, unseen, self, led, ending, rest)
-    }
-  }
-
-  allowed
-}
-
 // Whether the cards all differ, and nobody has shown that they lack the suit of theirs.
-fn Hidden.may_hold(self, ending: Ending) -> Bool {
-  claim result == are_holdable(self, ending)
+fn Hidden.can_hold(self, run: Run) -> Bool {
+  claim result == is_holdable(self, run)
 
-  for at, card in ending {
-    if ending[..at].has(card) or not @hands[at].may_hold[Int(card.suit)] { return false }
+  for at, card in run.cards {
+    if run.cards[..at].has(card) or not @hands[run.first + at].may_hold[Int(card.suit)] {
+      return false
+    }
   }
 
   true
 }
 
 // What would be known of the hands once these cards were down.
-fn Hidden.after(self, ending: Ending, led: Suit) -> Hidden {
-  claim is_rest(result, self, led, ending)
+fn Hidden.after(self, run: Run) -> Hidden {
+  claim is_left_after(result, self, run)
 
   var rest = self
-  for at, card in ending { rest.see_play(at, card, led) }
+  for at, card in run.cards {
+    invariant is_left_after(rest, self, Run { ..run, cards: run.cards[..at] })
+
+    edit hand = rest.hands[run.first + at]
+    hand.size -= 1
+    if card.suit != run.led { hand.may_hold[Int(run.led)] = false }
+    rest.stock[Int(card.suit)] -= 1
+  }
+
   rest
-}
-
-fn Hidden.see_play(edit self, at: Size, card: Card, led: Suit) {
-  claim is_rest_after(self, old self, at, card, led)
-
-  @stock[Int(card.suit)] -= 1
-  @hands[at].size -= 1
-  if card.suit != led { @hands[at].may_hold[Int(led)] = false }
 }
 
 // By Hall's theorem, the stock can be shared out just if each group of hands has enough to fill it.

@@ -1,5 +1,6 @@
-// Why counting suits finds just the endings that some deal allows. Take an ending's cards out of
-// the hands. By Hall's theorem, the rest can be shared out just if each group of hands has enough.
+// Why counting suits finds just the runs that the hidden hands could play. Take a run's cards out
+// of the hands. By Hall's theorem, the rest can be shared out just if each group of hands has
+// enough.
 part of endings
 
 spec fn in_suit(cards: [Card], suit: Suit) -> Int { cards.count(card => card.suit == suit) }
@@ -8,42 +9,29 @@ spec fn is_stock_of(stock: [Int; 4], cards: [Card]) -> Bool {
   every suit: Suit { stock[Int(suit)] == in_suit(cards, suit) }
 }
 
-spec fn is_outline_of(outline: Outline, view: View, seat: Int) -> Bool {
-  outline.size == cards_left(view.board.plays, seat) and every suit: Suit {
-    outline.may_hold[Int(suit)] == not shown_lack(view.board.plays, seat, suit)
+spec fn is_holdable(hidden: Hidden, run: Run) -> Bool {
+  every at, card in run.cards {
+    run.first + at < 3
+      and not run.cards[..at].has(card)
+      and hidden.hands[run.first + at].may_hold[Int(card.suit)]
   }
 }
 
-spec fn describes(hidden: Hidden, view: View, unseen: [Card]) -> Bool {
-  is_stock_of(hidden.stock, unseen)
-    and is_outline_of(hidden.hands[0], view, (view.seat + 1) % 4)
-    and is_outline_of(hidden.hands[1], view, (view.seat + 2) % 4)
-    and is_outline_of(hidden.hands[2], view, (view.seat + 3) % 4)
-}
+// Whether the hidden hand at this position has a card in the run.
+spec fn is_in_run(run: Run, hand: Int) -> Bool { 0 <= hand - run.first < run.cards.size }
 
-spec fn is_candidate(view: View, unseen: [Card], ending: [Card]) -> Bool {
-  are_unseen(unseen, view)
-    and view.seat == view.board.turn
-    and view.board.plays.size < 36
-    and ending.size == 3 - view.board.plays.size % 4
-    and every card in ending { unseen.has(card) }
-}
-
-spec fn are_holdable(hidden: Hidden, ending: [Card]) -> Bool {
-  ending.size <= 3 and every at, card in ending {
-    not ending[..at].has(card) and hidden.hands[at].may_hold[Int(card.suit)]
-  }
-}
-
-spec fn is_rest(rest: Hidden, hidden: Hidden, led: Suit, ending: [Card]) -> Bool {
+// `rest` is what's left of the hidden hands once the run's cards are down.
+spec fn is_left_after(rest: Hidden, hidden: Hidden, run: Run) -> Bool {
   (every suit: Suit {
-    rest.stock[Int(suit)] == hidden.stock[Int(suit)] - in_suit(ending, suit)
+    rest.stock[Int(suit)] == hidden.stock[Int(suit)] - in_suit(run.cards, suit)
   })
     and every at in 0..3 {
-      rest.hands[at].size == hidden.hands[at].size - Int(at < ending.size) and every suit: Suit {
+      rest.hands[at].size == hidden.hands[at].size - Int(is_in_run(run, at)) and every suit: Suit {
         rest.hands[at].may_hold[Int(suit)]
           == (hidden.hands[at].may_hold[Int(suit)]
-            and not (at < ending.size and suit == led and ending[at].suit != led))
+            and not (is_in_run(run, at)
+              and suit == run.led
+              and run.cards[at - run.first].suit != suit))
       }
     }
 }
@@ -202,13 +190,13 @@ proof fn enough_is_shared(hidden: Hidden, cards: [Card]) {
   }
 }
 
-spec fn without(cards: [Card], ending: [Card]) -> [Card] {
-  cards.filter(card => not ending.has(card))
+spec fn without(cards: [Card], taken: [Card]) -> [Card] {
+  cards.filter(card => not taken.has(card))
 }
 
-// The ending's card for this hand, if it has yet to play.
-spec fn played_by(ending: [Card], at: Int) -> [Card] {
-  if 0 <= at < ending.size { [ending[at]] } else { [] }
+// The run's card from the hidden hand at this position, if it has one.
+spec fn played_by(run: Run, hand: Int) -> [Card] {
+  if is_in_run(run, hand) { [run.cards[hand - run.first]] } else { [] }
 }
 
 proof fn taken_out(cards: [Card], taken: [Card]) {
@@ -232,243 +220,81 @@ proof fn same_suits(one: [Card], other: [Card], suit: Suit) {
   claim in_suit(one, suit) == in_suit(other, suit)
 }
 
-proof fn is_played_by_three(ending: [Card]) {
-  require ending.size <= 3
-  claim ending == played_by(ending, 0) + played_by(ending, 1) + played_by(ending, 2)
+proof fn is_played_by_three(run: Run) {
+  require run.first + run.cards.size <= 3
+  claim run.cards == played_by(run, 0) + played_by(run, 1) + played_by(run, 2)
 }
 
-spec fn comes_from(hand: [Card], led: Suit, ending: [Card], at: Int) -> Bool {
-  if 0 <= at < ending.size { may_play(hand, led, ending[at]) }
+spec fn comes_from(hand: [Card], run: Run, at: Int) -> Bool {
+  if is_in_run(run, at) { may_play(hand, run.led, run.cards[at - run.first]) }
+}
+
+spec fn comes_from_all(a: [Card], b: [Card], c: [Card], run: Run) -> Bool {
+  comes_from(a, run, 0) and comes_from(b, run, 1) and comes_from(c, run, 2)
 }
 
 // A hand that may play its card fits the outline of the rest without it.
-proof fn fills_without(
-  hidden: Hidden,
-  rest: Hidden,
-  led: Suit,
-  ending: [Card],
-  at: Int,
-  hand: [Card],
-) {
-  require 0 <= at < 3 and is_rest(rest, hidden, led, ending)
-  require fills(hand, hidden.hands[at]) and comes_from(hand, led, ending, at)
+proof fn fills_without(hidden: Hidden, rest: Hidden, run: Run, at: Int, hand: [Card]) {
+  require 0 <= at < 3 and is_left_after(rest, hidden, run)
+  require fills(hand, hidden.hands[at]) and comes_from(hand, run, at)
   require every card: Card { hand.count_of(card) <= 1 }
-  claim fills(without(hand, played_by(ending, at)), rest.hands[at])
+  claim fills(without(hand, played_by(run, at)), rest.hands[at])
   claim every card: Card {
-    without(hand, played_by(ending, at)).count_of(card) + played_by(ending, at).count_of(card)
+    without(hand, played_by(run, at)).count_of(card) + played_by(run, at).count_of(card)
       == hand.count_of(card)
   }
 
-  taken_out(hand, played_by(ending, at))
+  taken_out(hand, played_by(run, at))
 }
 
-proof fn is_rest_of(hidden: Hidden, rest: Hidden, led: Suit, ending: [Card], unseen: [Card]) {
-  require is_stock_of(hidden.stock, unseen)
-    and is_rest(rest, hidden, led, ending)
-    and are_holdable(hidden, ending)
-  require every card in ending { unseen.count_of(card) == 1 }
-  claim is_stock_of(rest.stock, without(unseen, ending))
-  claim without(unseen, ending).size + ending.size == unseen.size
+// The stock that's left after a run counts just the cards that weren't in it.
+proof fn stock_counts_the_others(hidden: Hidden, rest: Hidden, run: Run, unseen: [Card]) {
+  require is_stock_of(hidden.stock, unseen) and is_left_after(rest, hidden, run)
+  require run.first + run.cards.size <= 3 and is_holdable(hidden, run)
+  require every card in run.cards { unseen.count_of(card) == 1 }
+  claim is_stock_of(rest.stock, without(unseen, run.cards))
+  claim without(unseen, run.cards).size + run.cards.size == unseen.size
   claim every card: Card {
-    without(unseen, ending).count_of(card)
-        + played_by(ending, 0).count_of(card)
-        + played_by(ending, 1).count_of(card)
-        + played_by(ending, 2).count_of(card)
+    without(unseen, run.cards).count_of(card)
+        + played_by(run, 0).count_of(card)
+        + played_by(run, 1).count_of(card)
+        + played_by(run, 2).count_of(card)
       == unseen.count_of(card)
   }
 
-  is_played_by_three(ending)
-  taken_out(unseen, ending)
+  is_played_by_three(run)
+  taken_out(unseen, run.cards)
 }
 
-proof fn played_is_allowed(
+// If three hands may play the run, they're a way to share out the rest once those cards are gone.
+proof fn played_leaves_enough(
   hidden: Hidden,
   rest: Hidden,
-  led: Suit,
-  ending: [Card],
+  run: Run,
   unseen: [Card],
   a: [Card],
   b: [Card],
   c: [Card],
 ) {
-  require is_stock_of(hidden.stock, unseen)
-    and is_rest(rest, hidden, led, ending)
-    and ending.size <= 3
+  require is_stock_of(hidden.stock, unseen) and is_left_after(rest, hidden, run)
   require is_sharing(hidden, unseen, a, b, c) and every card: Card { unseen.count_of(card) <= 1 }
-  require comes_from(a, led, ending, 0)
-    and comes_from(b, led, ending, 1)
-    and comes_from(c, led, ending, 2)
-  claim are_holdable(hidden, ending) and is_enough(rest)
+  require run.first + run.cards.size <= 3 and comes_from_all(a, b, c, run)
+  claim is_holdable(hidden, run) and is_enough(rest)
 
-  prove if ending.size > 0 {
-    a.count_of(ending[0]) == 1 and unseen.count_of(ending[0]) == 1
-  }
+  prove every card in played_by(run, 0) { a.count_of(card) == 1 and unseen.count_of(card) == 1 }
+  prove every card in played_by(run, 1) { b.count_of(card) == 1 and unseen.count_of(card) == 1 }
+  prove every card in played_by(run, 2) { c.count_of(card) == 1 and unseen.count_of(card) == 1 }
 
-  prove if ending.size > 1 {
-    b.count_of(ending[1]) == 1 and unseen.count_of(ending[1]) == 1
-  }
-
-  prove if ending.size > 2 {
-    c.count_of(ending[2]) == 1 and unseen.count_of(ending[2]) == 1
-  }
-
-  is_rest_of(hidden, rest, led, ending, unseen)
-  fills_without(hidden, rest, led, ending, 0, a)
-  fills_without(hidden, rest, led, ending, 1, b)
-  fills_without(hidden, rest, led, ending, 2, c)
+  is_played_by_three(run)
+  stock_counts_the_others(hidden, rest, run, unseen)
+  fills_without(hidden, rest, run, 0, a)
+  fills_without(hidden, rest, run, 1, b)
+  fills_without(hidden, rest, run, 2, c)
   shared_is_enough(
     rest,
-    without(unseen, ending),
-    without(a, played_by(ending, 0)),
-    without(b, played_by(ending, 1)),
-    without(c, played_by(ending, 2)),
+    without(unseen, run.cards),
+    without(a, played_by(run, 0)),
+    without(b, played_by(run, 1)),
+    without(c, played_by(run, 2)),
   )
-}
-
-// The ways for the cards to lie are the ways to share out the unseen ones.
-proof fn lies_are_sharings(view: View, unseen: [Card], hidden: Hidden, hands: Hands) {
-  require describes(hidden, view, unseen)
-    and are_unseen(unseen, view)
-    and hands[view.seat] == view.hand
-  claim could_lie(view, hands) == is_sharing(
-    hidden,
-    unseen,
-    hands[(view.seat + 1) % 4],
-    hands[(view.seat + 2) % 4],
-    hands[(view.seat + 3) % 4],
-  ) by {
-    cases view.seat
-  }
-
-  prove every card: Card {
-    (deal.copies(view.board.plays, hands, card) == 1)
-      == (hands[(view.seat + 1) % 4].count_of(card)
-          + hands[(view.seat + 2) % 4].count_of(card)
-          + hands[(view.seat + 3) % 4].count_of(card)
-        == unseen.count_of(card))
-  } by {
-    cases view.seat
-  }
-}
-
-// If some deal allows the ending, its hands less those cards are a way to share out the rest.
-proof fn possible_is_allowed(
-  view: View,
-  unseen: [Card],
-  hidden: Hidden,
-  led: Suit,
-  ending: [Card],
-  rest: Hidden,
-) {
-  require describes(hidden, view, unseen)
-    and is_candidate(view, unseen, ending)
-    and is_rest(rest, hidden, led, ending)
-  claim if is_possible(view, led, ending) { are_holdable(hidden, ending) and is_enough(rest) }
-
-  prove every hands: Hands {
-    if could_lie(view, hands) and is_legal(view, hands, led, ending) {
-      are_holdable(hidden, ending) and is_enough(rest)
-    }
-  } by {
-    lies_are_sharings(view, unseen, hidden, hands)
-    played_is_allowed(
-      hidden,
-      rest,
-      led,
-      ending,
-      unseen,
-      hands[(view.seat + 1) % 4],
-      hands[(view.seat + 2) % 4],
-      hands[(view.seat + 3) % 4],
-    )
-  }
-}
-
-proof fn sharing_is_possible(
-  view: View,
-  unseen: [Card],
-  hidden: Hidden,
-  led: Suit,
-  ending: [Card],
-  a: [Card],
-  b: [Card],
-  c: [Card],
-) {
-  require describes(hidden, view, unseen) and is_candidate(view, unseen, ending)
-  require is_sharing(hidden, unseen, a, b, c)
-  require comes_from(a, led, ending, 0)
-    and comes_from(b, led, ending, 1)
-    and comes_from(c, led, ending, 2)
-  claim is_possible(view, led, ending)
-
-  hands: Hands = match view.seat {
-    0 => [view.hand, a, b, c]
-    1 => [c, view.hand, a, b]
-    2 => [b, c, view.hand, a]
-    else => [a, b, c, view.hand]
-  }
-
-  lies_are_sharings(view, unseen, hidden, hands)
-}
-
-proof fn has_room(view: View, unseen: [Card], hidden: Hidden) {
-  require describes(hidden, view, unseen)
-    and are_unseen(unseen, view)
-    and view.seat == view.board.turn
-    and view.board.plays.size < 36
-  claim has_room_for(hidden, unseen)
-  claim every at in 0..3 - view.board.plays.size % 4 { hidden.hands[at].size > 0 }
-}
-
-// If the rest can be shared out, giving each hand its card back makes a deal that allows the
-// ending.
-proof fn allowed_is_possible(
-  view: View,
-  unseen: [Card],
-  hidden: Hidden,
-  led: Suit,
-  ending: [Card],
-  rest: Hidden,
-) {
-  require describes(hidden, view, unseen)
-    and is_candidate(view, unseen, ending)
-    and is_rest(rest, hidden, led, ending)
-  require are_holdable(hidden, ending) and is_enough(rest)
-  claim is_possible(view, led, ending)
-
-  left = without(unseen, ending)
-  has_room(view, unseen, hidden)
-  is_rest_of(hidden, rest, led, ending, unseen)
-  enough_is_shared(rest, left)
-  prove every a: List<Card>, b: List<Card>, c: List<Card> {
-    if is_sharing(rest, left, a, b, c) { is_possible(view, led, ending) }
-  } by {
-    sharing_is_possible(
-      view,
-      unseen,
-      hidden,
-      led,
-      ending,
-      a + played_by(ending, 0),
-      b + played_by(ending, 1),
-      c + played_by(ending, 2),
-    )
-  }
-}
-
-proof fn possible_is_candidate(view: View, unseen: [Card], led: Suit, ending: [Card]) {
-  require are_unseen(unseen, view) and is_possible(view, led, ending)
-  claim every card in ending { unseen.has(card) }
-
-  prove every hands: Hands {
-    if could_lie(view, hands) and is_legal(view, hands, led, ending) {
-      every card in ending { unseen.has(card) }
-    }
-  } by {
-    prove every at, card in ending { unseen.count_of(card) == 1 } by {
-      prove hands[(view.seat + 1 + at) % 4].count_of(card) >= 1
-        and deal.copies(view.board.plays, hands, card) == 1
-      prove deal.seen_copies(view.board.plays, view.hand, card) == 0 by { cases view.seat }
-    }
-  }
 }
