@@ -1,5 +1,5 @@
-import ./deal { Deal, Hands, legal_cards }
-import ./helpers { all_deals, board_after, choices, deal_around, hand, random_position }
+import ./deal { legal_cards }
+import ./helpers { all_deals, board_after, deal_around, hand, random_position }
 
 // The ways in which the seats after this one may play, from hands that are all known.
 fn legal_endings(hands: Hands, seat: Int, later_seats: Int, led: Suit) -> List<Ending> {
@@ -37,21 +37,4 @@ test "the last card of a suit has to be played, by someone" {
 
 test "with none of the suit led out, any three cards could be played" {
   expect opening_endings("b1 b2 b3 b4 b5 b6 b7 b8 b9", :brass).size == 27 * 26 * 25
-}
-
-test "a card could be played next just if it's legal in some deal that fits" {
-  (seed, played, seat) = (each(0..6), each(24..36), each(0..4))
-  real = random_position(seed, played)
-  known = Knowledge.of(real.view(seat))
-  expected = all_deals(real, seat).flat_map(hands => choices(Deal.of(real.board, hands)))
-
-  expect Set.of(cards.deck().filter(card => known.after(card) is not none)) == Set.of(expected)
-}
-
-test "what's known after a card is what the seat would then work out from its view" {
-  (seed, played, seat) = (each(0..6), each(0..36), each(0..4))
-  (real, later) = (random_position(seed, played), random_position(seed, played + 1))
-
-  expect Knowledge.of(real.view(seat)).after(later.board.plays[played].card)
-    == Knowledge.of(later.view(seat))
 }

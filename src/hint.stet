@@ -5,7 +5,7 @@ part proofs/hint
 import random { Rng }
 import ./cards { Card, Seat, Suit, hand_size, seat_count }
 import ./deal { Deal, View, could_come_next, seen_copies }
-import ./endings { Knowledge }
+import ./knowledge { Knowledge }
 import ./opponent { Level }
 import ./score { Bid, Bids }
 

@@ -1,6 +1,6 @@
 // Why Knowledge allows just the runs that some deal does, and stays true to its view. The deals
 // that fit a view are the ways to share out its unseen cards.
-part of endings
+part of knowledge
 
 spec fn is_outline_of(outline: Outline, view: View, seat: Int) -> Bool {
   outline.size == cards_left(view.board.plays, seat) and every suit: Suit {

@@ -1,7 +1,7 @@
 // Why counting suits finds just the runs that the hidden hands could play. Take a run's cards out
 // of the hands. By Hall's theorem, the rest can be shared out just if each group of hands has
 // enough.
-part of endings
+part of knowledge
 
 spec fn in_suit(cards: [Card], suit: Suit) -> Int { cards.count(card => card.suit == suit) }
 
