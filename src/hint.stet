@@ -70,6 +70,33 @@ fn is_sure_after(known: Knowledge, card: Card, bid: Bid) -> Bool {
 fn is_sure(known: Knowledge, bid: Bid) -> Bool {
   claim result == can_make_sure(known.view, bid)
 
+  if settled_answer(known, bid) is some(answer) { return answer }
+
+  // At the seat's own turn, one card that leaves the bid sure decides it, and at another's, one
+  // that doesn't. This can't use is_sure_after, which is also false for a card that can't be
+  // played.
+  is_own_turn = known.view.board.turn == known.view.seat
+  candidates = known.next_candidates()
+  for at, card in candidates {
+    invariant every tried in candidates[..at] {
+      if could_come_next(known.view, tried) { makes_sure(known.view, tried, bid) != is_own_turn }
+    }
+
+    next = known.after(card) else continue
+    if is_sure(next, bid) == is_own_turn { return is_own_turn }
+  }
+
+  not is_own_turn
+}
+
+// Whether the seat can make sure of its bid, if that's plain without a search.
+fn settled_answer(known: Knowledge, bid: Bid) -> Bool? {
+  claim if result is some(answer) {
+    answer == can_make_sure(known.view, bid)
+  } else {
+    not known.view.board.is_over()
+  }
+
   view = known.view
   needed = bid - view.board.taken[view.seat]
   if view.board.is_over() { return needed == 0 }
@@ -85,33 +112,7 @@ fn is_sure(known: Knowledge, bid: Bid) -> Bool {
     return needed == if view.board.turn == view.seat { view.hand.size } else { 0 }
   }
 
-  prove every card: Card {
-    if could_come_next(view, card) {
-      (if view.board.turn == view.seat { view.hand } else { known.unseen }).has(card)
-    }
-  } by {
-    deal.comes_from_the_right_hand(view, card)
-  }
-
-  if view.board.turn == view.seat {
-    for at, card in view.hand {
-      invariant every tried in view.hand[..at] { not makes_sure(view, tried, bid) }
-
-      if is_sure_after(known, card, bid) { return true }
-    }
-
-    false
-  } else {
-    for at, card in known.unseen {
-      invariant every tried in known.unseen[..at] {
-        if could_come_next(view, tried) { makes_sure(view, tried, bid) }
-      }
-
-      if known.after(card) is some(next) and not is_sure(next, bid) { return false }
-    }
-
-    true
-  }
+  none
 }
 
 fn shares_a_suit(hand: [Card], others: [Card]) -> Bool {

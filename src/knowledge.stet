@@ -22,6 +22,17 @@ pub fn Knowledge.of(view: View) -> Knowledge {
   Knowledge { view, hidden: Hidden.of(view, unseen), unseen }
 }
 
+// The cards that the next one has to be among.
+pub fn Knowledge.next_candidates(self) -> [Card] {
+  claim every card: Card {
+    if could_come_next(@view, card) { result.has(card) }
+  } by {
+    deal.comes_from_the_right_hand(@view, card)
+  }
+
+  if @view.board.turn == @view.seat { @view.hand } else { @unseen }
+}
+
 // What would be known once this card was played next, or none if no deal that fits allows that.
 pub fn Knowledge.after(self, card: Card) -> Knowledge? {
   require not @view.board.is_over()
