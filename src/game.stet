@@ -214,6 +214,7 @@ fn Game.ask_card(edit self, view: View, bids: Bids) -> Card {
   }
 
   // Only a hint uses up random numbers, and only from its own generator.
+  claim before Game.advise(_, line, _, _, _) { last Game.ask returned typed and line == typed }
   claim identical(@shuffler, old @shuffler)
     and identical(@thinker, old @thinker)
     and (Game.ask returned "hint" or identical(@adviser, old @adviser))
@@ -244,6 +245,9 @@ fn Game.advise(edit self, line: Str, view: View, bids: Bids, edit hinted: Card?)
   } else {
     hinted == old hinted and identical(@adviser, old @adviser)
   }
+
+  // This repeats the `proved require`, which Game.ask_card is otherwise slow to prove next time.
+  claim if hinted is some(card) { is_accepted(view, card) }
 
   if line == "hint" {
     prove Card.parse(line) is none  // Without this, the proof about a card's name is slow.
