@@ -71,9 +71,7 @@ pub type View { pub readonly board: Board, pub readonly seat: Seat, pub readonly
   claim every seat: Seat { cards_left(@board.plays, seat) >= 0 }
 
   // Some deal fits what the seat has seen, though the view doesn't say which.
-  claim any hands: Hands {
-    could_be_dealt(@board.plays, hands) and hands[@seat] == @hand
-  }
+  claim any hands: Hands { could_lie(self, hands) }
 
 pub spec fn could_be_dealt(plays: [Play], hands: Hands) -> Bool {
   honors_lacks(plays, hands)

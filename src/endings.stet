@@ -37,7 +37,8 @@ pub spec fn is_possible(view: View, led: Suit, ending: [Card]) -> Bool {
   }
 }
 
-// The ending finishes the trick, and each later seat may play its card from these hands.
+// The ending finishes the trick, and each later seat may play its card from these hands. This is
+// the rule that `try` is held to, so it's worded apart from Knowledge's may_play_all.
 pub spec fn is_legal(view: View, hands: Hands, led: Suit, ending: [Card]) -> Bool {
   ending.size == 3 - view.board.plays.size % 4
     and every at, card in ending { may_play(hands[(view.seat + 1 + at) % 4], led, card) }

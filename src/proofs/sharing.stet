@@ -107,7 +107,7 @@ proof fn shared_is_enough(hidden: Hidden, cards: [Card], a: [Card], b: [Card], c
   holds_just_its_suits(c, hidden.hands[2])
 }
 
-spec fn after_giving(hidden: Hidden, at: Int, suit: Suit) -> Hidden {
+spec fn after_taking(hidden: Hidden, at: Int, suit: Suit) -> Hidden {
   require 0 <= at < 3
 
   var next = hidden
@@ -116,12 +116,12 @@ spec fn after_giving(hidden: Hidden, at: Int, suit: Suit) -> Hidden {
   next
 }
 
-spec fn can_give(hidden: Hidden, at: Int, suit: Suit) -> Bool {
+spec fn can_take(hidden: Hidden, at: Int, suit: Suit) -> Bool {
   require 0 <= at < 3
 
   hidden.hands[at].size > 0
     and hidden.hands[at].may_hold[Int(suit)]
-    and is_enough(after_giving(hidden, at, suit))
+    and is_enough(after_taking(hidden, at, suit))
 }
 
 proof fn someone_can_take(hidden: Hidden, suit: Suit) {
@@ -133,16 +133,16 @@ proof fn someone_can_take(hidden: Hidden, suit: Suit) {
   require hidden.hands[0].size >= 0 and hidden.hands[1].size >= 0 and hidden.hands[2].size >= 0
   require hidden.hands[0].size + hidden.hands[1].size + hidden.hands[2].size
     == hidden.stock[0] + hidden.stock[1] + hidden.stock[2] + hidden.stock[3]
-  claim can_give(hidden, 0, suit) or can_give(hidden, 1, suit) or can_give(hidden, 2, suit)
+  claim can_take(hidden, 0, suit) or can_take(hidden, 1, suit) or can_take(hidden, 2, suit)
 
   (a, b, c) = (hidden.hands[0], hidden.hands[1], hidden.hands[2])
   prove can_spare(hidden.stock, a, b, c, suit)
     or can_spare(hidden.stock, b, a, c, suit)
     or can_spare(hidden.stock, c, a, b, suit)
 
-  prove if can_spare(hidden.stock, a, b, c, suit) { can_give(hidden, 0, suit) }
-  prove if can_spare(hidden.stock, b, a, c, suit) { can_give(hidden, 1, suit) }
-  prove if can_spare(hidden.stock, c, a, b, suit) { can_give(hidden, 2, suit) }
+  prove if can_spare(hidden.stock, a, b, c, suit) { can_take(hidden, 0, suit) }
+  prove if can_spare(hidden.stock, b, a, c, suit) { can_take(hidden, 1, suit) }
+  prove if can_spare(hidden.stock, c, a, b, suit) { can_take(hidden, 2, suit) }
 }
 
 // The first hand has room for a card of the suit, and the other two can do without it.
@@ -166,15 +166,15 @@ proof fn enough_is_shared(hidden: Hidden, cards: [Card]) {
   } else {
     (others, last) = (cards[..cards.size - 1], cards[cards.size - 1])
     someone_can_take(hidden, last.suit)
-    at = if can_give(hidden, 0, last.suit) {
+    at = if can_take(hidden, 0, last.suit) {
       0
-    } else if can_give(hidden, 1, last.suit) {
+    } else if can_take(hidden, 1, last.suit) {
       1
     } else {
       2
     }
 
-    next = after_giving(hidden, at, last.suit)
+    next = after_taking(hidden, at, last.suit)
     enough_is_shared(next, others)
     prove every a: List<Card>, b: List<Card>, c: List<Card> {
       if is_sharing(next, others, a, b, c) { has_sharing(hidden, cards) }
