@@ -50,7 +50,6 @@ fn imagine_deal(view: View, unseen: [Card], edit counts: Counts, edit rng: Rng) 
   var hands: Hands = [[], [], [], []], room = room_at_start(view)
   hands[view.seat] = view.hand
   proof there_is_a_way(view, unseen, room)
-  prove unseen.size <= 27
   for at, card in unseen {
     invariant are_right(counts, view, unseen) and ways(view, unseen, room) > 0
     invariant hands[view.seat] == view.hand and honors_lacks(view.board.plays, hands)

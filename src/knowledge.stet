@@ -148,8 +148,6 @@ fn Hidden.after(self, run: Run) -> Hidden {
 
   var rest = self
   for at, card in run.cards {
-    invariant is_left_after(rest, self, Run { ..run, cards: run.cards[..at] })
-
     edit hand = rest.hands[run.first + at]
     hand.size -= 1
     if card.suit != run.led { hand.may_hold[Int(run.led)] = false }

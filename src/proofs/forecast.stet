@@ -74,9 +74,6 @@ proof fn has_later_strength(start: Board, card: Card, ending: [Card], end: Board
   (own, trick, seat) = (start.plays.size, start.plays.size / 4, (start.turn + 1 + at) % 4)
   one_more_wave(end.plays, own, trick, seat)  // The card that's tried.
   if at >= 1 {
-    prove end.plays[own + 1].trick == trick
-      and end.plays[own + 1].card == ending[0]
-      and end.plays[own + 1].seat == (start.turn + 1) % 4
     one_more_wave(end.plays, own + 1, trick, seat)  // The ending's first.
   }
 

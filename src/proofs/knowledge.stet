@@ -123,7 +123,6 @@ proof fn sharing_is_possible(known: Knowledge, run: Run, a: [Card], b: [Card], c
   }
 
   lies_are_sharings(known, hands)
-  prove may_play_all(known.view, hands, run)
 }
 
 pub proof fn plays_only_unseen(known: Knowledge, run: Run) {
@@ -139,7 +138,7 @@ pub proof fn plays_only_unseen(known: Knowledge, run: Run) {
     prove every at, card in run.cards { known.unseen.count_of(card) == 1 } by {
       prove hands[(view.seat + 1 + run.first + at) % 4].count_of(card) >= 1
         and deal.copies(view.board.plays, hands, card) == 1
-      prove deal.seen_copies(view.board.plays, view.hand, card) == 0 by { cases view.seat }
+      prove deal.seen_copies(view.board.plays, view.hand, card) == 0
     }
   }
 }
