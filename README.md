@@ -99,12 +99,12 @@ For each choice, an opponent imagines deals that fit what it has seen: 1 on easy
 The compiler proves these for every input.
 
 - **The rules of play** hold in the real deal and in every imagined one. Strengths, the winner of a trick, the next lead, the cards that are accepted and the points for a bid are as given above. No card is lost or played twice, each player plays once a trick, and the one whose turn it is always has a legal card.
-- **Opponents play fair.** Each chooses from its own hand, the real board and the real bids so far, imagines as many deals as its level says, and makes the move that it chose, which is legal. An imagined deal is always found, keeps the board and that hand, and never gives anyone a suit that they've shown they lack.
+- **Opponents play fair.** Each chooses from its own hand, the real board and the real bids so far, and makes the move that it chose, which is legal. When it imagines deals, it imagines as many as its level says. An imagined deal is always found, keeps the board and that hand, and never gives anyone a suit that they've shown they lack.
 - **A card that you name,** once it's recognized, goes down just when you may play it. No line is read as a card that you may not play.
 - **`try` is exact.** The verdict and threats that are worked out for a card are just those that come of every way to finish the trick, so the real hands never prove them wrong.
 - **A hint for a card** is legal. It's the guess, made as an opponent's is, unless in tricks 7 to 9 only other cards make sure of your bid, and then it's one of those. Once your bid is sure there, following the hints makes it.
 - **`try hint`** gives a hint's line and then just what `try` gives for that card, which is legal. After a hint in the same turn, it's the card that the latest one chose.
-- **Asking gives nothing away.** A hint, `look` and `try` are the same however the hidden cards lie. They use none of the random numbers for later hands or for the opponents, and a turn without `hint` uses none of those for later hints.
+- **Asking gives nothing away.** A hint for a card, `look` and `try` are the same however the hidden cards lie. Asking uses none of the random numbers for later hands or for the opponents, and a turn without `hint` uses none of those for later hints.
 
 The proofs don't rule out a crash, except while a deal is being imagined, given enough memory and stack. Elsewhere, the game checks as it runs for an overflow, a bad index or an illegal card, and would stop with a message.
 
@@ -115,4 +115,4 @@ The proofs don't rule out a crash, except while a deal is being imagined, given 
 - **Chance.** Shuffles and imagined deals are about even, and the shuffle's random numbers are separate from the others.
 - **The opponents' skill.** They keep the move that did best in their imagined deals, time their waves and beat random play. The levels mean 1, 8 and 200 deals.
 - **Reading and printing.** This covers options, seeds, exit codes, commands, bids, and the names and shortcuts of cards. It also covers all that `look` prints, which card `try` tells of, its strength and swell, and the wording of each answer and hint.
-- **The rest of hints.** A hint for a bid is given the right earlier bids, and `try hint` before any `hint` names the card that `hint` would. Neither `look`, `try` nor a corrected guess changes a later hint in a turn where you type `hint`. Hints are quick, and the slowest search found in 160,000 deals took under 0.2 seconds.
+- **The rest of hints.** A hint for a bid is given the right earlier bids, and `try hint` before any `hint` names the card that `hint` would. Even in a turn where you type `hint`, later hints aren't changed by `look`, by `try` or by a sure card's replacing the guess. Hints are quick, and the slowest search found in 160,000 deals took under 0.2 seconds.
