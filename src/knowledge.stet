@@ -87,7 +87,8 @@ pub fn Knowledge.allows(self, run: Run) -> Bool {
 }
 
 // What would be known of the hidden hands after the run, or none if no deal that fits allows it.
-fn Knowledge.hidden_after(self, run: Run) -> Hidden? {
+// It's inline because the search for a sure bid is a little slower with a call here.
+inline fn Knowledge.hidden_after(self, run: Run) -> Hidden? {
   require run.first + run.cards.size <= 3
   claim if is_candidate(self, run) { (result is not none) == could_be_played(@view, run) }
   claim if result is some(rest) { is_left_after(rest, @hidden, run) }
